@@ -36,3 +36,14 @@ pub fn is_real(squad: Squad, id: Int) -> Bool {
 pub fn is_placeholder(squad: Squad, id: Int) -> Bool {
   squad.get(id) is some(member) and member.is_placeholder
 }
+
+const placeholder_rating = 40
+
+pub fn placeholder(position: Position) -> Player {
+  Player {
+    name: "Placeholder {position.name.replace("_", " ")}",
+    positions: [position],
+    rating: placeholder_rating,
+    is_placeholder: true,
+  }
+}
