@@ -1,0 +1,124 @@
+// A formation is a lineup, with its captain and the takers of its special duties.
+import json { Json }
+import sql { Row }
+import ./lineup { PlannedSlot, Slot }
+import ./player { Squad, is_placeholder, is_real }
+
+const lineup_size = 11
+
+pub table Duty | is_kick: Bool {
+  captain      | false
+  penalties    | true
+  free_kicks   | true
+  corners      | true
+}
+
+pub Duty is Json
+
+// The id of the player who has each duty.
+pub data Duties { captain: Int, penalties: Int, free_kicks: Int, corners: Int }
+pub Duties is Row
+
+pub fn Duties.holder(self, duty: Duty) -> Int {
+  match duty {
+    :captain => @captain
+    :penalties => @penalties
+    :free_kicks => @free_kicks
+    :corners => @corners
+  }
+}
+
+pub type Lineup = List<Slot> where it.size == lineup_size
+pub data Formation { slots: Lineup, duties: Duties }
+
+pub type PlannedLineup = List<PlannedSlot> where it.size == lineup_size, "needs exactly 11 slots"
+
+pub data PlannedDuties {
+  captain: Int? = none,
+  penalties: Int? = none,
+  free_kicks: Int? = none,
+  corners: Int? = none,
+}
+
+// A formation that may have holes: one that an editor asks for, or one whose squad has changed.
+pub data Plan { slots: PlannedLineup, duties: PlannedDuties = PlannedDuties {} }
+pub Plan is Json
+
+pub fn PlannedDuties.holder(self, duty: Duty) -> Int? {
+  match duty {
+    :captain => @captain
+    :penalties => @penalties
+    :free_kicks => @free_kicks
+    :corners => @corners
+  }
+}
+
+pub fn Formation.as_plan(self) -> Plan {
+  Duties { captain, penalties, free_kicks, corners } = @duties
+  Plan {
+    slots: @slots.map(slot => PlannedSlot { position: slot.position, player_id: slot.player_id }),
+    duties: PlannedDuties { captain, penalties, free_kicks, corners },
+  }
+}
+
+pub fn Formation.fields(self, id: Int) -> Bool { @slots.any(slot => slot.player_id == id) }
+
+pub spec fn Formation.is_sound(self, squad: Squad) -> Bool {
+  @slots.size == 11
+    and lineup.is_playable(squad, @slots)
+    and lineup.needs_its_placeholders(squad, @slots)
+    and every duty: Duty {
+      any slot in @slots { slot.player_id == @duties.holder(duty) }
+    }
+}
+
+// Fills the plan's holes. Adds any placeholders that it needs to the squad.
+pub fn build(edit squad: Squad, edit next_id: Int, plan: Plan) -> Formation {
+  proved require lineup.ids_are_below(squad, next_id)
+  claim lineup.ids_are_below(squad, next_id) and lineup.only_gained_placeholders(old squad, squad)
+  claim result.is_sound(squad)
+  claim every i in 0..11 {
+    result.slots[i].position == plan.slots[i].position
+      and if lineup.can_stay(old squad, plan.slots, i) {
+        plan.slots[i].player_id == some(result.slots[i].player_id)
+      }
+  }
+
+  // A real player who is still in the lineup keeps their duties.
+  claim every duty: Duty {
+    if plan.duties.holder(duty) is some(id) and is_real(squad, id) and result.fields(id) {
+      result.duties.holder(duty) == id
+    }
+  }
+
+  slots = lineup.fill(edit squad, edit next_id, plan.slots)
+  duties = Duties {
+    captain: appoint(squad, slots, :captain, plan.duties.captain),
+    penalties: appoint(squad, slots, :penalties, plan.duties.penalties),
+    free_kicks: appoint(squad, slots, :free_kicks, plan.duties.free_kicks),
+    corners: appoint(squad, slots, :corners, plan.duties.corners),
+  }
+
+  Formation { slots, duties }
+}
+
+// A placeholder has no right to keep a duty, so it hands it to the first real player who suits it.
+fn appoint(squad: Squad, slots: [Slot], duty: Duty, planned: Int?) -> Int {
+  proved require not slots.is_empty() and lineup.is_playable(squad, slots)
+  claim any slot in slots { slot.player_id == result }
+  claim if planned is some(id) and is_real(squad, id) and slots.any(slot => slot.player_id == id) {
+    result == id
+  }
+
+  if planned is some(id) and is_real(squad, id) and slots.any(slot => slot.player_id == id) {
+    return id
+  }
+
+  best = slots.min_by(slot => {
+    member = squad[slot.player_id]
+    leaves_the_goal_empty = duty.is_kick and slot.position == :goalkeeper
+    (leaves_the_goal_empty, member.is_placeholder, -member.rating, slot.player_id)
+  })
+
+  best?.player_id else panic("a lineup isn't empty")
+}
