@@ -15,8 +15,17 @@ pub fn squad_of(players: [Player]) -> Squad {
 }
 
 pub const four_four_two: List<Position> = [
-  :goalkeeper, :right_back, :center_back, :center_back, :left_back, :right_wing,
-  :central_midfield, :central_midfield, :left_wing, :striker, :striker,
+  :goalkeeper,
+  :right_back,
+  :center_back,
+  :center_back,
+  :left_back,
+  :right_wing,
+  :central_midfield,
+  :central_midfield,
+  :left_wing,
+  :striker,
+  :striker,
 ]
 
 // A 4-4-2 that names nobody.

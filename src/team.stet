@@ -1,0 +1,87 @@
+// A team in one edition: its squad and its saved formations.
+import json { Json }
+import sql { Row }
+import ./formation { Duty, Formation }
+import ./lineup { ids_are_below, only_gained_placeholders }
+import ./player { Squad, is_real }
+
+pub type Kind = club | national
+pub Kind is Json
+pub Kind is Row
+
+pub data Team {
+  id: Int,
+  name: Text,
+  kind: Kind,
+  squad: Squad = Squad(),
+  formations: Map<Text, Formation> = Map(),
+}
+
+pub spec fn Team.is_sound(self) -> Bool {
+  every _, saved in @formations { saved.is_sound(@squad) }
+}
+
+// The shape is the same, and each real player who can stay has kept their slot and their duties.
+spec fn is_undisturbed(squad: Squad, before: Formation, after: Formation) -> Bool {
+  (every i in 0..11 {
+    after.slots[i].position == before.slots[i].position
+      and if is_real(squad, before.slots[i].player_id)
+          and player.can_play(squad, before.slots[i].player_id, before.slots[i].position)
+          and (every j in 0..i { before.slots[j].player_id != before.slots[i].player_id }) {
+            after.slots[i].player_id == before.slots[i].player_id
+          }
+  })
+    and every duty: Duty {
+      if is_real(squad, before.duties.holder(duty)) and after.fields(before.duties.holder(duty)) {
+        after.duties.holder(duty) == before.duties.holder(duty)
+      }
+    }
+}
+
+// Call this after any change to the squad. New placeholders are numbered from `next_id`.
+pub fn Team.repair(edit self, edit next_id: Int) {
+  require @squad.all((id, _) => id < next_id)
+  claim @is_sound()
+  claim @id == old @id and @kind == old @kind
+
+  // No real player joins, leaves or changes, and every placeholder that's left is in a lineup.
+  claim every id, member in old @squad { member.is_placeholder or @squad.get(id) == some(member) }
+  claim every id, member in @squad {
+    if member.is_placeholder {
+      any _, saved in @formations { saved.fields(id) }
+    } else {
+      (old @squad).has(id)
+    }
+  }
+
+  claim every name, before in old @formations {
+    @formations.get(name) is some(after) and is_undisturbed(old @squad, before, after)
+  }
+
+  var repaired = Map<Text, Formation>()
+  for name, saved in @formations {
+    invariant ids_are_below(@squad, next_id) and only_gained_placeholders(old @squad, @squad)
+    invariant every _, done in repaired { done.is_sound(@squad) }
+    invariant every done, before in @formations {
+      _rest.has(done)
+        or (repaired.get(done) is some(after) and is_undisturbed(old @squad, before, after))
+    }
+
+    repaired[name] = formation.build(edit @squad, edit next_id, saved.as_plan())
+  }
+
+  @formations = repaired
+  @drop_idle_placeholders()
+}
+
+fn Team.drop_idle_placeholders(edit self) {
+  proved require @is_sound()
+  claim @is_sound() by {
+    prove every _, saved in @formations { lineup.is_playable(@squad, saved.slots) }
+    prove every _, saved in @formations { lineup.needs_its_placeholders(@squad, saved.slots) }
+  }
+
+  @squad.retain((id, member) => {
+    not member.is_placeholder or @formations.any((_, saved) => saved.fields(id))
+  })
+}
