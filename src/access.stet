@@ -1,11 +1,13 @@
 // Who is calling, and which rows they may reach. A statement takes each table from one of these
 // functions.
 
+import error
 import json { Json }
 import keys
 import sql { Row }
 import server/auth
-import server/http { Staff }
+import server/db { Tx }
+import server/http { SignedIn, Staff }
 import server/tables
 
 // ## Callers
@@ -39,6 +41,28 @@ pub fn sign_in(request: http.SignInRequest, admin_token: keys.Key) -> auth.SignI
   })
 }
 
+// ## Editions
+
+// The right to change an edition. It was found to be a draft, and is locked until the transaction
+// ends. So its edits and its release take turns, across all copies of the server.
+pub check Draft { pub year: Int }
+
+data EditionState is Row { year: Int, released_at: Moment? }
+
+pub fn lock_draft(edit tx: Tx, year: Int) -> Draft {
+  edition = error.found(
+    tx.one<EditionState>(
+      "select year, released_at from {Editions.rows()} where year = {year} for no key update"
+    )
+  )
+
+  if edition.released_at is not none {
+    fail error.conflict("The {year} edition is released, and can't change.", code: "released")
+  }
+
+  Draft { year }
+}
+
 // ## Tables
 
 pub type Accounts {}
@@ -58,5 +82,7 @@ Editions is tables.Shared {
   name = "edition"
   fixed = ["year"]
 }
+
+pub fn editions() -> sql.Rows<Editions> { Editions.rows().read_only() }
 
 pub fn editions_for(_: Lead) -> sql.Writable<Editions, sql.Everyone> { Editions.rows() }

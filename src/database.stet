@@ -1,5 +1,6 @@
 // The tables, and the rules that the database keeps whoever writes to it.
 import server/db
+import server/db_rules
 import server/idempotency_sql
 
 pub type Migrations {}
@@ -33,5 +34,7 @@ pub Migrations is db.Schema {
         create unique index one_successor on edition (coalesce(previous_year, 0))
         """,
     ),
+    db_rules.on_update("released_edition_is_final", "edition", "old.released_at is null"),
+    db_rules.on_delete("released_edition_is_kept", "edition", "old.released_at is null"),
   ]
 }

@@ -2,19 +2,34 @@
 import error
 import json { Json }
 import sql { Row }
-import server/db { Tx }
-import server/http { Created }
+import server/db { Page, Tx }
+import server/http { Created, SignedIn }
+import server/owned
 import server/row
 import server/verbs { Verbs }
 import ./access { Lead }
 
-pub fn add_routes(edit router: http.Router<Text>) { router.change("POST /editions", start) }
+pub fn add_routes(edit router: http.Router<Text>) {
+  router.read("GET /editions", list)
+  router.query("GET /editions/:year", show)
+  router.change("POST /editions", start)
+  router.change("POST /editions/:year/release", release)
+  router.change("DELETE /editions/:year", discard)
+}
 
 type Year = Int where 1 <= it <= 9999
 
 data Edition { year: Int, previous_year: Int?, released_at: Moment? }
 Edition is Json { writes_null = true }
-Edition is Row
+Edition is Row { keyed_by = ["year"] }
+
+fn list(_: SignedIn<Text>, paging: owned.Wanted<100>) -> Page<Edition> {
+  db.page<Edition>(access.editions(), "year", paging.page())
+}
+
+fn show(_: SignedIn<Text>, edit tx: Tx, year: Int) -> Edition {
+  error.found(tx.find<Edition>(access.editions(), year))
+}
 
 data NewEdition is Json { year: Year }
 
@@ -35,4 +50,17 @@ fn start(lead: Lead, edit tx: Tx, new: NewEdition) -> Created<Edition> {
   Created(row.required(tx.execute_one<Edition>("""
     insert into {editions} (year, previous_year) values ({new.year}, {latest?.year}) returning *
     """)))
+}
+
+fn release(lead: Lead, edit tx: Tx, year: Int) -> Edition {
+  draft = access.lock_draft(edit tx, year)
+  row.required(tx.execute_one<Edition>("""
+    update {access.editions_for(lead)} set released_at = now() where year = {draft.year}
+    returning *
+    """))
+}
+
+fn discard(lead: Lead, edit tx: Tx, year: Int) {
+  draft = access.lock_draft(edit tx, year)
+  tx.must_change("delete from {access.editions_for(lead)} where year = {draft.year}")
 }

@@ -32,3 +32,5 @@ pub fn add_editor(name: Str) -> TestClient {
 pub fn start_edition(year: Int) -> Reply {
   lead().post("/editions", json.object().int("year", year).finish())
 }
+
+pub fn release_edition(year: Int) -> Reply { lead().post("/editions/{year}/release", "") }
