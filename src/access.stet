@@ -8,7 +8,9 @@ import sql { Row }
 import server/auth
 import server/db { Tx }
 import server/http { SignedIn, Staff }
+import server/row
 import server/tables
+import server/verbs
 
 // ## Callers
 
@@ -47,13 +49,12 @@ pub fn sign_in(request: http.SignInRequest, admin_token: keys.Key) -> auth.SignI
 // ends. So its edits and its release take turns, across all copies of the server.
 pub check Draft { pub year: Int }
 
-data EditionState is Row { year: Int, released_at: Moment? }
+data EditionState { year: Int, previous_year: Int?, released_at: Moment? }
+EditionState is Row { keyed_by = ["year"] }
 
 pub fn lock_draft(edit tx: Tx, year: Int) -> Draft {
   edition = error.found(
-    tx.one<EditionState>(
-      "select year, released_at from {Editions.rows()} where year = {year} for no key update"
-    )
+    tx.one<EditionState>("select * from {Editions.rows()} where year = {year} for no key update")
   )
 
   if edition.released_at is not none {
@@ -61,6 +62,37 @@ pub fn lock_draft(edit tx: Tx, year: Int) -> Draft {
   }
 
   Draft { year }
+}
+
+data InEdition { year: Int }
+
+// A handler that takes a Draft is open to anyone who's signed in, for the edition in its path.
+pub Draft is verbs.Caller<Text> {
+  checks = ["draft"]
+  fn admit(take _by: SignedIn<Text>, given: InEdition, edit tx: Tx) -> Draft {
+    lock_draft(edit tx, given.year)
+  }
+}
+
+// The edition in the path exists, and anyone who's signed in may read it.
+pub check Viewed { pub year: Int, pub previous_year: Int? }
+
+pub Viewed is verbs.Caller<Text> {
+  checks = ["edition"]
+  fn admit(take _by: SignedIn<Text>, given: InEdition, edit tx: Tx) -> Viewed {
+    edition = error.found(tx.find<EditionState>(editions(), given.year))
+    Viewed { year: edition.year, previous_year: edition.previous_year }
+  }
+}
+
+// Players' ids come from a counter and not a sequence, so that a repair can number its placeholders
+// without asking the database. The draft's lock protects it.
+pub fn next_player_id(edit tx: Tx, draft: Draft) -> Int {
+  row.required(tx.one<Int>("select next_player_id from {editions()} where year = {draft.year}"))
+}
+
+pub fn set_next_player_id(edit tx: Tx, draft: Draft, id: Int) {
+  tx.must_change("update {Editions.rows()} set next_player_id = {id} where year = {draft.year}")
 }
 
 // ## Tables
@@ -86,3 +118,18 @@ Editions is tables.Shared {
 pub fn editions() -> sql.Rows<Editions> { Editions.rows().read_only() }
 
 pub fn editions_for(_: Lead) -> sql.Writable<Editions, sql.Everyone> { Editions.rows() }
+
+// ## An edition's rows
+// Any edition's can be read, but it takes a Draft to write them.
+
+pub type Writable<T> = sql.Writable<T, sql.Everyone>
+
+pub type Players {}
+
+Players is tables.Shared {
+  name = "player"
+  fixed = ["year", "id", "is_placeholder"]
+}
+
+pub fn players(year: Int) -> sql.Rows<Players> { Players.rows().where("year = {year}").read_only() }
+pub fn Draft.players(self) -> Writable<Players> { Players.rows().restrict_to("year = {@year}") }

@@ -3,6 +3,20 @@ import server/db
 import server/db_rules
 import server/idempotency_sql
 
+// A released edition never changes, so each table of its rows has a rule with each of these.
+const added_to_draft: Literal = """
+  not exists (select 1 from edition where year = new.year and released_at is not null)
+  """
+
+const changed_in_draft: Literal = """
+  new.year = old.year
+    and not exists (select 1 from edition where year = new.year and released_at is not null)
+  """
+
+const removed_from_draft: Literal = """
+  not exists (select 1 from edition where year = old.year and released_at is not null)
+  """
+
 pub type Migrations {}
 
 // At startup the server runs any of these that it hasn't run before. To change a table, add a step
@@ -36,5 +50,22 @@ pub Migrations is db.Schema {
     ),
     db_rules.on_update("released_edition_is_final", "edition", "old.released_at is null"),
     db_rules.on_delete("released_edition_is_kept", "edition", "old.released_at is null"),
+    db.step(
+      "create_player",
+      """
+        alter table edition add column next_player_id bigint not null default 1;
+        create table player (
+          year bigint not null references edition on delete cascade,
+          id bigint not null,
+          name text not null,
+          positions text[] not null check (cardinality(positions) > 0),
+          rating bigint not null check (rating between 1 and 99),
+          is_placeholder boolean not null,
+          primary key (year, id))
+        """,
+    ),
+    db_rules.on_insert("player_added_to_draft", "player", added_to_draft),
+    db_rules.on_update("player_changed_in_draft", "player", changed_in_draft),
+    db_rules.on_delete("player_removed_from_draft", "player", removed_from_draft),
   ]
 }

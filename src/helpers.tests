@@ -7,6 +7,7 @@ import server/scenarios { Reply, TestClient, as_user }
 import server/test_db
 import ./database
 import ./main
+import ./player { Position }
 
 const admin_token: Str = "the admin's token for tests"
 
@@ -34,3 +35,9 @@ pub fn start_edition(year: Int) -> Reply {
 }
 
 pub fn release_edition(year: Int) -> Reply { lead().post("/editions/{year}/release", "") }
+
+pub fn add_player(year: Int, rating: Int, positions: [Position]) -> Int {
+  body =
+    json.object().put("name", "Rated {rating}").put("rating", rating).put("positions", positions)
+  lead().post("/editions/{year}/players", body.finish()).int_at("id")
+}

@@ -12,10 +12,12 @@ import ./access { Role }
 import ./accounts
 import ./database
 import ./editions
+import ./players
 
 fn add_routes(edit router: http.Router<Text>) {
   accounts.add_routes(edit router)
   editions.add_routes(edit router)
+  players.add_routes(edit router)
   router.health("/healthz", () => true)
 }
 

@@ -1,0 +1,65 @@
+// The routes for an edition's players. A player has the same id in every edition.
+import error
+import json { Json }
+import sql { Row }
+import server/db { Page, Tx }
+import server/http { Created }
+import server/owned
+import server/verbs { Verbs }
+import ./access { Draft, Viewed }
+import ./player { Name, Player, Position, Rating }
+import ./roster
+
+pub fn add_routes(edit router: http.Router<Text>) {
+  router.query("GET /editions/:year/players", list)
+  router.query("GET /editions/:year/players/:id", show)
+  router.change("POST /editions/:year/players", add)
+}
+
+data Profile {
+  id: Int,
+  name: Text,
+  positions: List<Position>,
+  rating: Rating,
+  is_placeholder: Bool,
+}
+
+Profile is Json { writes_null = true }
+Profile is Row
+
+fn profiles(year: Int) -> sql.Rows<Profile> {
+  "select id, name, positions, rating, is_placeholder from {access.players(year)}"
+}
+
+data Search is http.Query { name: Text? = none, position: Position? = none }
+
+fn list(edition: Viewed, edit tx: Tx, search: Search, paging: owned.Wanted<500>) -> Page<Profile> {
+  var rows = profiles(edition.year)
+  if search.name is some(part) {
+    rows = rows.where("name ilike '%' || {db.escape_like(part)} || '%'")
+  }
+
+  if search.position is some(position) { rows = rows.where("{position} = any(positions)") }
+  tx.page<Profile>(rows, "id", paging.page())
+}
+
+fn show(edition: Viewed, edit tx: Tx, id: Int) -> Profile {
+  error.found(tx.find<Profile>(profiles(edition.year), id))
+}
+
+type Positions = List<Position> where 1 <= it.size <= 10, "needs 1 to 10 positions"
+
+// What an editor says of a player.
+data Details is Json { name: Name, positions: Positions, rating: Rating }
+
+// Positions are kept in one order, so that listing them another way isn't a change.
+fn Details.as_player(self) -> Player {
+  positions = Position.all.filter(position => @positions.has(position))
+  Player { name: @name, positions, rating: @rating, is_placeholder: false }
+}
+
+data Added is Json { id: Int }
+
+fn add(draft: Draft, edit tx: Tx, new: Details) -> Created<Added> {
+  Created(Added { id: roster.add_player(edit tx, draft, new.as_player()) })
+}

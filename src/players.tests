@@ -1,0 +1,51 @@
+import keys
+import server/scenarios { anonymous }
+import ./helpers { add_editor, add_player, lead, release_edition, start_edition, with_server }
+
+with scenarios, Keys, keys.KeyChecks = helpers.fake_keys()
+
+test "an editor adds players, and finds them by id, name and position" {
+  with_server(() => {
+    ann = add_editor("ann")
+    _ = start_edition(2027)
+    body = `{"name":"Ivo Brandt","positions":["striker","left_wing","striker"],"rating":81}`
+    expect ann.post("/editions/2027/players", body).int_at("id") == 1
+    expect add_player(2027, 60, [:goalkeeper]) == 2
+
+    expect ann.get("/editions/2027/players/1").json_at("positions") == `["left_wing","striker"]`
+    expect ann.get("/editions/2027/players").int_at("items.size") == 2
+    expect ann.get("/editions/2027/players?name=brand").int_at("items.size") == 1
+    expect ann.get("/editions/2027/players?position=goalkeeper").int_at("items.0.id") == 2
+    expect ann.get("/editions/2027/players/3").status() == 404
+    expect ann.get("/editions/2028/players").status() == 404
+    expect anonymous().get("/editions/2027/players").status() == 401
+  })
+}
+
+test "a player needs a name, a position and a rating from 1 to 99, and can't pose as a placeholder" {
+  with_server(() => {
+    _ = start_edition(2027)
+    for body in [
+      `{"name":" ","positions":["striker"],"rating":50}`,
+      `{"name":"Ivo\u0000","positions":["striker"],"rating":50}`,
+      `{"name":"Ivo","positions":[],"rating":50}`,
+      `{"name":"Ivo","positions":["sweeper"],"rating":50}`,
+      `{"name":"Ivo","positions":["striker"],"rating":0}`,
+      `{"name":"Ivo","positions":["striker"],"rating":100}`,
+      `{"name":"Ivo","positions":["striker"],"rating":50,"is_placeholder":true}`,
+    ] {
+      expect lead().post("/editions/2027/players", body).status() == 400
+    }
+  })
+}
+
+test "a retry doesn't add a player twice, even if a reply is lost" {
+  with_server(() => {
+    _ = start_edition(2027)
+    client = lead().with_header("idempotency-key", "k")
+    body = `{"name":"Ivo","positions":["striker"],"rating":50}`
+    _ = simulate(only: [:lost_reply], () => client.post("/editions/2027/players", body))
+    expect client.post("/editions/2027/players", body).int_at("id") == 1
+    expect lead().get("/editions/2027/players").int_at("items.size") == 1
+  })
+}
