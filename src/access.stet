@@ -133,3 +133,23 @@ Players is tables.Shared {
 
 pub fn players(year: Int) -> sql.Rows<Players> { Players.rows().where("year = {year}").read_only() }
 pub fn Draft.players(self) -> Writable<Players> { Players.rows().restrict_to("year = {@year}") }
+
+pub type Teams {}
+
+Teams is tables.Shared {
+  name = "team"
+  fixed = ["year", "id", "kind"]
+}
+
+pub fn teams(year: Int) -> sql.Rows<Teams> { Teams.rows().where("year = {year}").read_only() }
+pub fn Draft.teams(self) -> Writable<Teams> { Teams.rows().restrict_to("year = {@year}") }
+
+pub type Members {}
+
+Members is tables.Shared {
+  name = "member"
+  fixed = ["year"]
+}
+
+pub fn members(year: Int) -> sql.Rows<Members> { Members.rows().where("year = {year}").read_only() }
+pub fn Draft.members(self) -> Writable<Members> { Members.rows().restrict_to("year = {@year}") }

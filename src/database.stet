@@ -67,5 +67,32 @@ pub Migrations is db.Schema {
     db_rules.on_insert("player_added_to_draft", "player", added_to_draft),
     db_rules.on_update("player_changed_in_draft", "player", changed_in_draft),
     db_rules.on_delete("player_removed_from_draft", "player", removed_from_draft),
+    db.step(
+      "create_team",
+      """
+        create table team (
+          year bigint not null references edition on delete cascade,
+          id bigserial,
+          name text not null,
+          kind text not null check (kind in ('club', 'national')),
+          primary key (year, id),
+          unique (year, id, kind));
+        create table member (
+          year bigint not null,
+          team_id bigint not null,
+          kind text not null,
+          player_id bigint not null,
+          primary key (year, team_id, player_id),
+          constraint one_team_of_each_kind unique (year, player_id, kind),
+          foreign key (year, team_id, kind) references team (year, id, kind) on delete cascade,
+          foreign key (year, player_id) references player on delete cascade)
+        """,
+    ),
+    db_rules.on_insert("team_added_to_draft", "team", added_to_draft),
+    db_rules.on_update("team_changed_in_draft", "team", changed_in_draft),
+    db_rules.on_delete("team_removed_from_draft", "team", removed_from_draft),
+    db_rules.on_insert("member_added_to_draft", "member", added_to_draft),
+    db_rules.on_update("member_changed_in_draft", "member", changed_in_draft),
+    db_rules.on_delete("member_removed_from_draft", "member", removed_from_draft),
   ]
 }

@@ -8,6 +8,7 @@ import server/test_db
 import ./database
 import ./main
 import ./player { Position }
+import ./team { Kind }
 
 const admin_token: Str = "the admin's token for tests"
 
@@ -40,4 +41,9 @@ pub fn add_player(year: Int, rating: Int, positions: [Position]) -> Int {
   body =
     json.object().put("name", "Rated {rating}").put("rating", rating).put("positions", positions)
   lead().post("/editions/{year}/players", body.finish()).int_at("id")
+}
+
+pub fn add_team(year: Int, name: Str, kind: Kind) -> Int {
+  body = json.object().put("name", name).put("kind", kind).finish()
+  lead().post("/editions/{year}/teams", body).int_at("id")
 }

@@ -13,11 +13,13 @@ import ./accounts
 import ./database
 import ./editions
 import ./players
+import ./teams
 
 fn add_routes(edit router: http.Router<Text>) {
   accounts.add_routes(edit router)
   editions.add_routes(edit router)
   players.add_routes(edit router)
+  teams.add_routes(edit router)
   router.health("/healthz", () => true)
 }
 

@@ -23,6 +23,7 @@ pub type Name = Text where it.char_count() <= 100 and not it.is_blank(), "needs 
 pub type Rating = Int where 1 <= it <= 99
 
 pub data Player { name: Text, positions: List<Position>, rating: Rating, is_placeholder: Bool }
+pub Player is Json
 pub Player is Row
 
 // A team's players, by their ids.
