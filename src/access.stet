@@ -153,3 +153,28 @@ Members is tables.Shared {
 
 pub fn members(year: Int) -> sql.Rows<Members> { Members.rows().where("year = {year}").read_only() }
 pub fn Draft.members(self) -> Writable<Members> { Members.rows().restrict_to("year = {@year}") }
+
+pub type Formations {}
+
+Formations is tables.Shared {
+  name = "formation"
+  fixed = ["year"]
+}
+
+pub fn formations(year: Int) -> sql.Rows<Formations> {
+  Formations.rows().where("year = {year}").read_only()
+}
+
+pub fn Draft.formations(self) -> Writable<Formations> {
+  Formations.rows().restrict_to("year = {@year}")
+}
+
+pub type Slots {}
+
+Slots is tables.Shared {
+  name = "slot"
+  fixed = ["year"]
+}
+
+pub fn slots(year: Int) -> sql.Rows<Slots> { Slots.rows().where("year = {year}").read_only() }
+pub fn Draft.slots(self) -> Writable<Slots> { Slots.rows().restrict_to("year = {@year}") }

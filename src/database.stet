@@ -94,5 +94,64 @@ pub Migrations is db.Schema {
     db_rules.on_insert("member_added_to_draft", "member", added_to_draft),
     db_rules.on_update("member_changed_in_draft", "member", changed_in_draft),
     db_rules.on_delete("member_removed_from_draft", "member", removed_from_draft),
+    db.step(
+      "create_formation",
+      """
+        create table formation (
+          year bigint not null,
+          team_id bigint not null,
+          name text not null,
+          captain bigint not null,
+          penalties bigint not null,
+          free_kicks bigint not null,
+          corners bigint not null,
+          primary key (year, team_id, name),
+          foreign key (year, team_id) references team on delete cascade);
+        create table slot (
+          year bigint not null,
+          team_id bigint not null,
+          formation_name text not null,
+          number bigint not null check (number between 0 and 10),
+          position text not null,
+          player_id bigint not null,
+          primary key (year, team_id, formation_name, number),
+          constraint picked_once unique (year, team_id, formation_name, player_id),
+          foreign key (year, team_id, formation_name) references formation on delete cascade,
+          constraint picked_from_squad foreign key (year, team_id, player_id) references member
+            deferrable initially deferred);
+        create index slot_by_player on slot (year, player_id)
+        """,
+    ),
+    db_rules.always(
+      "lineup_is_full",
+      "formation",
+      """
+        11 = (select count(*) from slot where slot.year = formation.year
+          and slot.team_id = formation.team_id and slot.formation_name = formation.name)
+        """,
+    ),
+    db_rules.always(
+      "duties_are_in_lineup",
+      "formation",
+      """
+        array[captain, penalties, free_kicks, corners] <@ (
+          select array_agg(player_id) from slot where slot.year = formation.year
+            and slot.team_id = formation.team_id and slot.formation_name = formation.name)
+        """,
+    ),
+    db_rules.always(
+      "player_can_play_there",
+      "slot",
+      """
+        exists (select 1 from player where player.year = slot.year and player.id = slot.player_id
+          and slot.position = any(player.positions))
+        """,
+    ),
+    db_rules.on_insert("formation_added_to_draft", "formation", added_to_draft),
+    db_rules.on_update("formation_changed_in_draft", "formation", changed_in_draft),
+    db_rules.on_delete("formation_removed_from_draft", "formation", removed_from_draft),
+    db_rules.on_insert("slot_added_to_draft", "slot", added_to_draft),
+    db_rules.on_update("slot_changed_in_draft", "slot", changed_in_draft),
+    db_rules.on_delete("slot_removed_from_draft", "slot", removed_from_draft),
   ]
 }

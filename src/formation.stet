@@ -30,6 +30,7 @@ pub fn Duties.holder(self, duty: Duty) -> Int {
 
 pub type Lineup = List<Slot> where it.size == lineup_size
 pub data Formation { slots: Lineup, duties: Duties }
+pub Formation is Json
 
 pub type PlannedLineup = List<PlannedSlot> where it.size == lineup_size, "needs exactly 11 slots"
 

@@ -6,6 +6,7 @@ import server/db { Schema }
 import server/scenarios { Reply, TestClient, as_user }
 import server/test_db
 import ./database
+import ./formation { Plan }
 import ./main
 import ./player { Position }
 import ./team { Kind }
@@ -46,4 +47,8 @@ pub fn add_player(year: Int, rating: Int, positions: [Position]) -> Int {
 pub fn add_team(year: Int, name: Str, kind: Kind) -> Int {
   body = json.object().put("name", name).put("kind", kind).finish()
   lead().post("/editions/{year}/teams", body).int_at("id")
+}
+
+pub fn save_formation(year: Int, team_id: Int, name: Str, plan: Plan) -> Reply {
+  lead().put("/editions/{year}/teams/{team_id}/formations/{name}", json.encode(plan))
 }

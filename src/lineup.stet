@@ -1,9 +1,11 @@
 // Makes a full lineup from a plan that may have holes.
 import json { Json }
+import sql { Row }
 import ./player { Position, Squad, can_play, is_placeholder, is_real }
 import ./reserves { Picks, is_legal, rating_of }
 
 pub data Slot { position: Position, player_id: Int }
+pub Slot is Row
 
 // A slot is a hole if it names nobody, or someone who has left or can't play there.
 pub data PlannedSlot { position: Position, player_id: Int? = none }

@@ -12,6 +12,7 @@ import ./access { Role }
 import ./accounts
 import ./database
 import ./editions
+import ./formations
 import ./players
 import ./teams
 
@@ -20,6 +21,7 @@ fn add_routes(edit router: http.Router<Text>) {
   editions.add_routes(edit router)
   players.add_routes(edit router)
   teams.add_routes(edit router)
+  formations.add_routes(edit router)
   router.health("/healthz", () => true)
 }
 

@@ -1,7 +1,10 @@
 // Reads and writes the rows of an edition's roster.
+import error
 import sql { Row }
 import server/db { Tx }
 import ./access { Draft }
+import ./formation { Duties, Formation }
+import ./lineup { Slot }
 import ./player { Player }
 import ./team { Kind, Team }
 
@@ -36,5 +39,84 @@ pub fn load_team(edit tx: Tx, year: Int, id: Int) -> Team? {
     name: found.name,
     kind: found.kind,
     squad: Map.of(members, each => (each.id, each.details)),
+    formations: load_formations(edit tx, year, id),
   }
+}
+
+data FormationRow is Row { year: Int, team_id: Int, name: Text, duties: Duties }
+data SlotRow is Row { year: Int, team_id: Int, formation_name: Text, number: Int, slot: Slot }
+
+fn load_formations(edit tx: Tx, year: Int, team_id: Int) -> Map<Text, Formation> {
+  saved = tx.all<FormationRow>(
+    "select * from {access.formations(year)} where team_id = {team_id} order by name"
+  )
+  slots =
+    tx.all<SlotRow>("select * from {access.slots(year)} where team_id = {team_id} order by number")
+
+  Map.of(saved, each => {
+    its_slots = slots.filter(row => row.formation_name == each.name).map(row => row.slot)
+    (each.name, Formation { slots: its_slots, duties: each.duties })
+  })
+}
+
+// The one way to change a squad or a formation: it repairs whatever `change` leaves, and saves
+// that. `change` also gets the next free player id. Returns the team as it was, and as it is now.
+pub fn update_team(
+  edit tx: Tx,
+  draft: Draft,
+  id: Int,
+  change: fn(edit Team, edit Int) fails error.Error,
+) -> (Team, Team) {
+  before = error.found(load_team(edit tx, draft.year, id))
+  first_id = access.next_player_id(edit tx, draft)
+  var after = before, next_id = first_id
+  change(edit after, edit next_id)
+  after.repair(edit next_id)
+
+  save_team(edit tx, draft, before, after)
+  if next_id != first_id { access.set_next_player_id(edit tx, draft, next_id) }
+  (before, after)
+}
+
+// Writes only what differs, and only this team's rows.
+fn save_team(edit tx: Tx, draft: Draft, before: Team, after: Team) {
+  proved require after.is_sound()
+
+  for name, saved in before.formations {
+    if after.formations.get(name) == some(saved) { continue }
+    tx.must_change("delete from {draft.formations()} where team_id = {after.id} and name = {name}")
+  }
+
+  for id, member in before.squad {
+    if after.squad.has(id) { continue }
+    tx.must_change("delete from {draft.members()} where team_id = {after.id} and player_id = {id}")
+    if member.is_placeholder {
+      tx.must_change("delete from {draft.players()} where id = {id}")
+    }
+  }
+
+  for id, member in after.squad {
+    if before.squad.has(id) { continue }
+    if member.is_placeholder { insert_player(edit tx, draft, id, member) }
+    tx.execute("""
+      insert into {draft.members()} (year, team_id, kind, player_id)
+      values ({draft.year}, {after.id}, {after.kind}, {id})
+      """)
+  }
+
+  for name, saved in after.formations {
+    if before.formations.get(name) != some(saved) {
+      insert_formation(edit tx, draft, after.id, name, saved)
+    }
+  }
+}
+
+fn insert_formation(edit tx: Tx, draft: Draft, team_id: Int, name: Str, saved: Formation) {
+  year = draft.year
+  tx.insert(draft.formations(), FormationRow { year, team_id, name, duties: saved.duties })
+  rows = List.filled_by(saved.slots.size, number => {
+    SlotRow { year, team_id, formation_name: name, number, slot: saved.slots[number] }
+  })
+
+  _ = tx.insert_all(draft.slots(), rows)
 }

@@ -9,6 +9,7 @@ import server/owned
 import server/row
 import server/verbs { Verbs }
 import ./access { Draft, Viewed }
+import ./formation { Formation }
 import ./player { Name, Player }
 import ./roster
 import ./team { Kind }
@@ -30,12 +31,19 @@ fn list(edition: Viewed, edit tx: Tx, search: Search, paging: owned.Wanted<500>)
 }
 
 data Member is Json { id: Int, details: Flat<Player> }
-data Sheet is Json { id: Int, name: Text, kind: Kind, squad: List<Member> }
+
+data Sheet is Json {
+  id: Int,
+  name: Text,
+  kind: Kind,
+  squad: List<Member>,
+  formations: Map<Text, Formation>,
+}
 
 fn show(edition: Viewed, edit tx: Tx, id: Int) -> Sheet {
   found = error.found(roster.load_team(edit tx, edition.year, id))
   squad = found.squad.map((member_id, member) => Member { id: member_id, details: Flat(member) })
-  Sheet { id, name: found.name, kind: found.kind, squad }
+  Sheet { id, name: found.name, kind: found.kind, squad, formations: found.formations }
 }
 
 data NewTeam is Json { name: Name, kind: Kind }

@@ -1,0 +1,66 @@
+// The routes for a team's saved formations, which go by their names.
+import error
+import server/db { Tx }
+import server/http
+import server/verbs { Verbs }
+import ./access { Draft }
+import ./formation { Duty, Formation, Plan }
+import ./player { Name, Squad }
+import ./roster
+
+pub fn add_routes(edit router: http.Router<Text>) {
+  router.change("PUT /editions/:year/teams/:id/formations/:name", save)
+  router.change("DELETE /editions/:year/teams/:id/formations/:name", remove)
+}
+
+const max_formations = 50
+
+fn save(draft: Draft, edit tx: Tx, id: Int, name: Name, plan: Plan) -> Formation {
+  (_, saved) = roster.update_team(edit tx, draft, id, (edited, next_id) => {
+    check_plan(edited.squad, plan)
+    edited.formations[name] = formation.build(edit edited.squad, edit next_id, plan)
+    if edited.formations.size > max_formations {
+      fail error.conflict(
+        "A team can have {max_formations} formations.",
+        code: "too_many_formations",
+      )
+    }
+  })
+
+  saved.formations[name]
+}
+
+// A repair would quietly replace a player who can't have their slot, but an editor should be told.
+fn check_plan(squad: Squad, plan: Plan) {
+  if plan.slots.count(slot => slot.position == :goalkeeper) != 1 {
+    fail error.new(422, "A lineup has exactly one goalkeeper.", code: "one_goalkeeper")
+  }
+
+  for at, slot in plan.slots {
+    id = slot.player_id else continue
+    if not squad.has(id) {
+      fail error.new(422, "Player {id} isn't in the squad.", code: "not_in_squad")
+    }
+
+    if not player.can_play(squad, id, slot.position) {
+      fail error.new(422, "Player {id} can't play {slot.position}.", code: "out_of_position")
+    }
+
+    if plan.slots[..at].any(earlier => earlier.player_id == some(id)) {
+      fail error.new(422, "Player {id} has two slots.", code: "picked_twice")
+    }
+  }
+
+  for duty in Duty.all {
+    id = plan.duties.holder(duty) else continue
+    if not plan.slots.any(slot => slot.player_id == some(id)) {
+      fail error.new(422, "Player {id} has a duty, but no slot.", code: "not_in_lineup")
+    }
+  }
+}
+
+fn remove(draft: Draft, edit tx: Tx, id: Int, name: Name) {
+  _ = roster.update_team(edit tx, draft, id, (edited, _) => {
+    _ = error.found(edited.formations.swap_remove(name))
+  })
+}
