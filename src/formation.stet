@@ -4,7 +4,7 @@ import sql { Row }
 import ./lineup { PlannedSlot, Slot }
 import ./player { Squad, is_placeholder, is_real }
 
-const lineup_size = 11
+pub const lineup_size = 11
 
 pub table Duty | is_kick: Bool {
   captain      | false

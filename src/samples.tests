@@ -2,6 +2,7 @@
 import ./formation { Plan }
 import ./lineup { PlannedSlot }
 import ./player { Player, Position, Rating, Squad }
+import ./team { Team }
 
 pub fn real(rating: Rating, positions: [Position]) -> Player {
   Player { name: "Rated {rating}", positions: copy positions, rating, is_placeholder: false }
@@ -31,4 +32,16 @@ pub const four_four_two: List<Position> = [
 // A 4-4-2 that names nobody.
 pub fn open_plan() -> Plan {
   Plan { slots: four_four_two.map(position => PlannedSlot { position }) }
+}
+
+// Players 1 to 11 start in both formations, and the last striker has every duty. The reserves' ids
+// begin at 12.
+pub fn team_with(reserves: [Player], edit next_id: Int) -> Team {
+  starters = List.filled_by(11, at => real(70 + at, [four_four_two[at]]))
+  var club = Team { id: 1, name: "Rovers", kind: :club, squad: squad_of(starters + reserves) }
+  for name in ["Home", "Away"] {
+    club.formations[name] = formation.build(edit club.squad, edit next_id, open_plan())
+  }
+
+  club
 }

@@ -1,17 +1,5 @@
-import ./player { Player, Position }
-import ./samples { four_four_two, open_plan, real, squad_of }
-
-// Players 1 to 11 start in both formations, and the last striker has every duty. The reserves' ids
-// begin at 12.
-fn team_with(reserves: [Player], edit next_id: Int) -> Team {
-  starters = List.filled_by(11, at => real(70 + at, [four_four_two[at]]))
-  var club = Team { id: 1, name: "Rovers", kind: :club, squad: squad_of(starters + reserves) }
-  for name in ["Home", "Away"] {
-    club.formations[name] = formation.build(edit club.squad, edit next_id, open_plan())
-  }
-
-  club
-}
+import ./player { Position }
+import ./samples { real, team_with }
 
 test "one reserve fills the hole in every formation, and the duties pass on" {
   var next_id = 100
