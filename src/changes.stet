@@ -1,6 +1,6 @@
 // How one version of a team differs from another: after an edit, or since last year.
 import json { Json }
-import ./formation { Duty }
+import ./formation { Duty, Formation }
 import ./player { Position }
 import ./team { Kind, Team }
 
@@ -72,7 +72,8 @@ fn only_in(one: Team, other: Team) -> List<Who> {
 
 // Players are compared by id, so renaming one changes no formation.
 fn formation_change(before: Team, after: Team, name: Str) -> FormationChange? {
-  (was, now) = (before.formations.get(name), after.formations.get(name))
+  was: read Formation? = before.formations.get(name)
+  now: read Formation? = after.formations.get(name)
   if was == now { return none }
 
   var slots = List<SlotChange>(), duties = List<DutyChange>()

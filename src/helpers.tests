@@ -9,6 +9,7 @@ import ./database
 import ./formation { Plan }
 import ./main
 import ./player { Position }
+import ./samples { open_plan }
 import ./team { Kind }
 
 const admin_token: Str = "the admin's token for tests"
@@ -51,4 +52,48 @@ pub fn add_team(year: Int, name: Str, kind: Kind) -> Int {
 
 pub fn save_formation(year: Int, team_id: Int, name: Str, plan: Plan) -> Reply {
   lead().put("/editions/{year}/teams/{team_id}/formations/{name}", json.encode(plan))
+}
+
+pub fn transfer_to(year: Int, id: Int, team_id: Int) -> Reply {
+  lead().put("/editions/{year}/players/{id}/club", json.object().int("team_id", team_id).finish())
+}
+
+pub fn select(year: Int, id: Int, team_id: Int) -> Reply {
+  body = json.object().int("team_id", team_id).finish()
+  lead().put("/editions/{year}/players/{id}/national-side", body)
+}
+
+pub fn sheet(year: Int, team_id: Int) -> Reply { lead().get("/editions/{year}/teams/{team_id}") }
+
+pub fn lineup_of(year: Int, team_id: Int, name: Str) -> List<Int> {
+  reply = sheet(year, team_id)
+  List.filled_by(11, at => reply.int_at("formations.{name}.slots.{at}.player_id"))
+}
+
+pub data League { rovers: Int, city: Int, nation: Int, star: Int, partner: Int, reserve: Int }
+
+// A draft for 2027, whose only real players are three strikers at Rovers. The star has every duty,
+// there and in the national side. Each team has a formation "Home", and Rovers have "Away" too.
+pub fn set_up_league() -> League {
+  _ = start_edition(2027)
+  league = League {
+    rovers: add_team(2027, "Rovers", :club),
+    city: add_team(2027, "City", :club),
+    nation: add_team(2027, "Valdoria", :national),
+    star: add_player(2027, 90, [:striker]),
+    partner: add_player(2027, 80, [:striker]),
+    reserve: add_player(2027, 70, [:striker]),
+  }
+
+  for id in [league.star, league.partner, league.reserve] {
+    expect transfer_to(2027, id, league.rovers).status() == 200
+  }
+
+  expect select(2027, league.star, league.nation).status() == 200
+  for id in [league.rovers, league.city, league.nation] {
+    expect save_formation(2027, id, "Home", open_plan()).status() == 200
+  }
+
+  expect save_formation(2027, league.rovers, "Away", open_plan()).status() == 200
+  league
 }

@@ -13,6 +13,7 @@ import ./accounts
 import ./database
 import ./editions
 import ./formations
+import ./moves
 import ./players
 import ./teams
 
@@ -22,6 +23,7 @@ fn add_routes(edit router: http.Router<Text>) {
   players.add_routes(edit router)
   teams.add_routes(edit router)
   formations.add_routes(edit router)
+  moves.add_routes(edit router)
   router.health("/healthz", () => true)
 }
 

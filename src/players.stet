@@ -22,13 +22,21 @@ data Profile {
   positions: List<Position>,
   rating: Rating,
   is_placeholder: Bool,
+  club_id: Int?,
+  national_side_id: Int?,
 }
 
 Profile is Json { writes_null = true }
 Profile is Row
 
 fn profiles(year: Int) -> sql.Rows<Profile> {
-  "select id, name, positions, rating, is_placeholder from {access.players(year)}"
+  """
+    select id, name, positions, rating, is_placeholder,
+      club.team_id as club_id, side.team_id as national_side_id
+    from {access.players(year)}
+    left join {access.members(year)} club on club.player_id = player.id and club.kind = 'club'
+    left join {access.members(year)} side on side.player_id = player.id and side.kind = 'national'
+    """
 }
 
 data Search is http.Query { name: Text? = none, position: Position? = none }

@@ -23,6 +23,27 @@ fn insert_player(edit tx: Tx, draft: Draft, id: Int, new: Player) {
     """)
 }
 
+// Only a repair may create, move or remove a placeholder, so this refuses one.
+pub fn real_player(edit tx: Tx, draft: Draft, id: Int) -> Player {
+  found = error.found(tx.one<Player>("select * from {draft.players()} where id = {id}"))
+  if found.is_placeholder {
+    fail error.conflict("Player {id} is a placeholder.", code: "placeholder")
+  }
+
+  found
+}
+
+// The id of the player's club or national side.
+pub fn team_of(edit tx: Tx, draft: Draft, player_id: Int, kind: Kind) -> Int? {
+  tx.one<Int>(
+    "select team_id from {draft.members()} where player_id = {player_id} and kind = {kind}"
+  )
+}
+
+pub fn kind_of(edit tx: Tx, draft: Draft, team_id: Int) -> Kind? {
+  tx.one<Kind>("select kind from {draft.teams()} where id = {team_id}")
+}
+
 data TeamRow is Row { id: Int, name: Text, kind: Kind }
 data MemberRow is Row { id: Int, details: Player }
 

@@ -1,0 +1,81 @@
+// The routes that move a player between squads. Each replies with the repairs that followed.
+import error
+import json { Json }
+import server/db { Tx }
+import server/http
+import server/row_ids
+import server/verbs { Verbs }
+import ./access { Draft }
+import ./changes { TeamChange }
+import ./player { Player }
+import ./roster
+import ./team { Kind }
+
+pub fn add_routes(edit router: http.Router<Text>) {
+  router.change("PUT /editions/:year/players/:id/club", transfer)
+  router.change("DELETE /editions/:year/players/:id/club", leave_club)
+  router.change("PUT /editions/:year/players/:id/national-side", call_up)
+  router.change("DELETE /editions/:year/players/:id/national-side", leave_national_side)
+}
+
+const max_real_players = 200
+
+// It says what a request did at the time, so a retry may see it even if its rows are gone.
+pub data Repairs is Json { teams: List<TeamChange> }
+pub Repairs is row_ids.Searchable { skip teams }
+
+data Destination is Json { team_id: Int }
+
+fn transfer(draft: Draft, edit tx: Tx, id: Int, to: Destination) -> Repairs {
+  move(edit tx, draft, id, :club, to.team_id)
+}
+
+fn leave_club(draft: Draft, edit tx: Tx, id: Int) -> Repairs {
+  move(edit tx, draft, id, :club, none)
+}
+
+fn call_up(draft: Draft, edit tx: Tx, id: Int, to: Destination) -> Repairs {
+  move(edit tx, draft, id, :national, to.team_id)
+}
+
+fn leave_national_side(draft: Draft, edit tx: Tx, id: Int) -> Repairs {
+  move(edit tx, draft, id, :national, none)
+}
+
+// Changes which team of this kind the player is in, and touches no team of the other kind.
+fn move(edit tx: Tx, draft: Draft, id: Int, kind: Kind, to: Int?) -> Repairs {
+  moving = roster.real_player(edit tx, draft, id)
+  from = roster.team_of(edit tx, draft, id, kind)
+  var teams = List<TeamChange>()
+  if from == to { return Repairs { teams } }
+
+  if from is some(team_id) { teams.push(leave(edit tx, draft, team_id, id)) }
+  if to is some(team_id) {
+    if roster.kind_of(edit tx, draft, team_id) != some(kind) {
+      fail error.new(422, "This edition has no {kind} team {team_id}.", code: "no_such_team")
+    }
+
+    teams.push(join(edit tx, draft, team_id, id, moving))
+  }
+
+  Repairs { teams }
+}
+
+fn leave(edit tx: Tx, draft: Draft, team_id: Int, id: Int) -> TeamChange {
+  (before, after) =
+    roster.update_team(edit tx, draft, team_id, (edited, _) => { _ = edited.squad.swap_remove(id) })
+
+  changes.between(before, after)
+}
+
+fn join(edit tx: Tx, draft: Draft, team_id: Int, id: Int, newcomer: Player) -> TeamChange {
+  (before, after) = roster.update_team(edit tx, draft, team_id, (edited, _) => {
+    if edited.squad.count((_, member) => not member.is_placeholder) >= max_real_players {
+      fail error.conflict("A squad can have {max_real_players} real players.", code: "squad_full")
+    }
+
+    edited.squad[id] = newcomer
+  })
+
+  changes.between(before, after)
+}

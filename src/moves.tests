@@ -1,0 +1,81 @@
+import keys
+import tasks
+import server/scenarios
+import ./helpers {
+  add_player, add_team, lead, lineup_of, save_formation, select, set_up_league, sheet, transfer_to,
+  with_server,
+}
+
+with scenarios, Keys, keys.KeyChecks = helpers.fake_keys()
+
+test "a transfer repairs each of the old club's formations, and leaves the national side alone" {
+  with_server(() => {
+    league = set_up_league()
+    national_side = sheet(2027, league.nation).body
+    reply = transfer_to(2027, league.star, league.city)
+
+    for name in ["Home", "Away"] {
+      expect lineup_of(2027, league.rovers, name)[9..] == [league.reserve, league.partner]
+      expect sheet(2027, league.rovers).int_at("formations.{name}.duties.captain") == league.partner
+    }
+
+    expect lineup_of(2027, league.city, "Home")[9] == league.star
+    expect sheet(2027, league.city).int_at("formations.Home.duties.penalties") == league.star
+    expect sheet(2027, league.nation).body == national_side
+
+    expect reply.int_at("teams.size") == 2 and reply.int_at("teams.0.left.0.id") == league.star
+    expect reply.int_at("teams.0.formations.0.slots.0.after.player.id") == league.reserve
+    expect reply.text_at("teams.1.left.0.name") == "Placeholder striker"
+
+    profile = lead().get("/editions/2027/players/{league.star}")
+    expect profile.int_at("club_id") == league.city
+    expect profile.int_at("national_side_id") == league.nation
+    expect transfer_to(2027, league.star, league.city).body == `{"teams":[]}`
+  })
+}
+
+test "leaving a club and leaving a national side don't affect each other" {
+  with_server(() => {
+    league = set_up_league()
+    (path, left, kept) =
+      each(("club", league.rovers, league.nation), ("national-side", league.nation, league.rovers))
+
+    before = sheet(2027, kept).body
+    expect lead().delete("/editions/2027/players/{league.star}/{path}").status() == 200
+    expect not lineup_of(2027, left, "Home").has(league.star)
+    expect sheet(2027, kept).body == before
+  })
+}
+
+test "a move to the wrong kind of team, or of a placeholder, is refused and changes nothing" {
+  with_server(() => {
+    league = set_up_league()
+    before = sheet(2027, league.rovers).body
+    expect transfer_to(2027, league.star, league.nation).text_at("code") == "no_such_team"
+    expect transfer_to(2027, league.star, 99).text_at("code") == "no_such_team"
+    expect select(2027, league.star, league.city).text_at("code") == "no_such_team"
+    expect transfer_to(2027, 999, league.city).status() == 404
+
+    stand_in = lineup_of(2027, league.rovers, "Home")[0]
+    expect transfer_to(2027, stand_in, league.city).text_at("code") == "placeholder"
+    expect select(2027, stand_in, league.nation).text_at("code") == "placeholder"
+    expect sheet(2027, league.rovers).body == before
+  })
+}
+
+test "when editors move the same players at once, each ends up at one club" {
+  with_server(() => {
+    league = set_up_league()
+    third = add_team(2027, "Athletic", :club)
+    moves = [(league.star, league.city), (league.star, third), (league.reserve, league.city)]
+    statuses = tasks.map_index(3, i => transfer_to(2027, moves[i].0, moves[i].1).status())
+    expect statuses == [200, 200, 200]
+
+    club = lead().get("/editions/2027/players/{league.star}").int_at("club_id")
+    expect club == league.city or club == third
+    expect lineup_of(2027, league.city, "Home").has(league.star) == (club == league.city)
+    expect lineup_of(2027, league.city, "Home").has(league.reserve)
+    expect not lineup_of(2027, league.rovers, "Home")
+      .any(id => id == league.star or id == league.reserve)
+  })
+}
