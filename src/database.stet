@@ -153,5 +153,17 @@ pub Migrations is db.Schema {
     db_rules.on_insert("slot_added_to_draft", "slot", added_to_draft),
     db_rules.on_update("slot_changed_in_draft", "slot", changed_in_draft),
     db_rules.on_delete("slot_removed_from_draft", "slot", removed_from_draft),
+    db.step(
+      "add_retirement",
+      "alter table player add column is_retired boolean not null default false",
+    ),
+    db_rules.always(
+      "retired_player_has_no_team",
+      "player",
+      """
+        not is_retired
+          or not exists (select 1 from member where member.year = player.year and member.player_id = player.id)
+        """,
+    ),
   ]
 }

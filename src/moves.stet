@@ -16,6 +16,8 @@ pub fn add_routes(edit router: http.Router<Text>) {
   router.change("DELETE /editions/:year/players/:id/club", leave_club)
   router.change("PUT /editions/:year/players/:id/national-side", call_up)
   router.change("DELETE /editions/:year/players/:id/national-side", leave_national_side)
+  router.change("PUT /editions/:year/players/:id/retirement", retire)
+  router.change("DELETE /editions/:year/players/:id/retirement", come_back)
 }
 
 const max_real_players = 200
@@ -42,6 +44,18 @@ fn leave_national_side(draft: Draft, edit tx: Tx, id: Int) -> Repairs {
   move(edit tx, draft, id, :national, none)
 }
 
+fn retire(draft: Draft, edit tx: Tx, id: Int) -> Repairs {
+  teams = Kind.all.flat_map(kind => move(edit tx, draft, id, kind, none).teams)
+  roster.set_retired(edit tx, draft, id, true)
+  Repairs { teams }
+}
+
+// The player returns with no team.
+fn come_back(draft: Draft, edit tx: Tx, id: Int) {
+  _ = roster.real_player(edit tx, draft, id)
+  roster.set_retired(edit tx, draft, id, false)
+}
+
 // Changes which team of this kind the player is in, and touches no team of the other kind.
 fn move(edit tx: Tx, draft: Draft, id: Int, kind: Kind, to: Int?) -> Repairs {
   moving = roster.real_player(edit tx, draft, id)
@@ -53,6 +67,10 @@ fn move(edit tx: Tx, draft: Draft, id: Int, kind: Kind, to: Int?) -> Repairs {
   if to is some(team_id) {
     if roster.kind_of(edit tx, draft, team_id) != some(kind) {
       fail error.new(422, "This edition has no {kind} team {team_id}.", code: "no_such_team")
+    }
+
+    if roster.is_retired(edit tx, draft, id) {
+      fail error.conflict("Player {id} has retired.", code: "retired")
     }
 
     teams.push(join(edit tx, draft, team_id, id, moving))

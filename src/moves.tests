@@ -79,3 +79,42 @@ test "when editors move the same players at once, each ends up at one club" {
       .any(id => id == league.star or id == league.reserve)
   })
 }
+
+test "a retirement repairs the club with a reserve, and the national side with a placeholder" {
+  with_server(() => {
+    league = set_up_league()
+    path = "/editions/2027/players/{league.star}"
+    reply = lead().put("{path}/retirement", "")
+    expect reply.int_at("teams.0.formations.0.slots.0.after.player.id") == league.reserve
+    expect reply.json_at("teams.1.formations.0.slots.0.after.player.is_placeholder") == "true"
+    for id in [league.rovers, league.nation] {
+      expect not sheet(2027, id).contains("Rated 90")
+        and not lineup_of(2027, id, "Home").has(league.star)
+    }
+
+    expect lead()
+      .get(path).body
+      .ends_with(`"is_retired":true,"club_id":null,"national_side_id":null}`)
+    expect lead().put("{path}/retirement", "").body == `{"teams":[]}`
+    expect transfer_to(2027, league.star, league.city).text_at("code") == "retired"
+    expect select(2027, league.star, league.nation).text_at("code") == "retired"
+
+    expect lead().delete("{path}/retirement").status() == 204
+    expect transfer_to(2027, league.star, league.city).status() == 200
+  })
+}
+
+test "a player who is retired and transferred at once ends up in no squad" {
+  with_server(() => {
+    league = set_up_league()
+    path = "/editions/2027/players/{league.star}"
+    (retirement, transferred) = tasks.all(
+      () => lead().put("{path}/retirement", "").status(),
+      () => transfer_to(2027, league.star, league.city).status(),
+    )
+
+    expect retirement == 200 and (transferred == 200 or transferred == 409)
+    expect lead().get(path).json_at("club_id") == "null"
+    expect not lineup_of(2027, league.city, "Home").has(league.star)
+  })
+}

@@ -22,6 +22,7 @@ data Profile {
   positions: List<Position>,
   rating: Rating,
   is_placeholder: Bool,
+  is_retired: Bool,
   club_id: Int?,
   national_side_id: Int?,
 }
@@ -31,7 +32,7 @@ Profile is Row
 
 fn profiles(year: Int) -> sql.Rows<Profile> {
   """
-    select id, name, positions, rating, is_placeholder,
+    select id, name, positions, rating, is_placeholder, is_retired,
       club.team_id as club_id, side.team_id as national_side_id
     from {access.players(year)}
     left join {access.members(year)} club on club.player_id = player.id and club.kind = 'club'

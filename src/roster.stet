@@ -33,6 +33,14 @@ pub fn real_player(edit tx: Tx, draft: Draft, id: Int) -> Player {
   found
 }
 
+pub fn is_retired(edit tx: Tx, draft: Draft, id: Int) -> Bool {
+  error.found(tx.one<Bool>("select is_retired from {draft.players()} where id = {id}"))
+}
+
+pub fn set_retired(edit tx: Tx, draft: Draft, id: Int, retired: Bool) {
+  tx.must_change("update {draft.players()} set is_retired = {retired} where id = {id}")
+}
+
 // The id of the player's club or national side.
 pub fn team_of(edit tx: Tx, draft: Draft, player_id: Int, kind: Kind) -> Int? {
   tx.one<Int>(
