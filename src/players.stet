@@ -7,13 +7,17 @@ import server/http { Created }
 import server/owned
 import server/verbs { Verbs }
 import ./access { Draft, Viewed }
+import ./changes { TeamChange }
+import ./moves { Repairs }
 import ./player { Name, Player, Position, Rating }
 import ./roster
+import ./team { Kind }
 
 pub fn add_routes(edit router: http.Router<Text>) {
   router.query("GET /editions/:year/players", list)
   router.query("GET /editions/:year/players/:id", show)
   router.change("POST /editions/:year/players", add)
+  router.change("PATCH /editions/:year/players/:id", amend)
 }
 
 data Profile {
@@ -71,4 +75,20 @@ data Added is Json { id: Int }
 
 fn add(draft: Draft, edit tx: Tx, new: Details) -> Created<Added> {
   Created(Added { id: roster.add_player(edit tx, draft, new.as_player()) })
+}
+
+// New positions can cost a player their slot, or let them replace a placeholder.
+fn amend(draft: Draft, edit tx: Tx, id: Int, patch: http.Patch<Details>) -> Repairs {
+  current = roster.real_player(edit tx, draft, id)
+  details = Details { name: current.name, positions: current.positions, rating: current.rating }
+  roster.update_player(edit tx, draft, id, patch.applied_to(details).as_player())
+
+  var teams = List<TeamChange>()
+  for kind in Kind.all {
+    team_id = roster.team_of(edit tx, draft, id, kind) else continue
+    (before, after) = roster.update_team(edit tx, draft, team_id, (_, _) => {})
+    if after != before { teams.push(changes.between(before, after)) }
+  }
+
+  Repairs { teams }
 }

@@ -1,6 +1,9 @@
 import keys
 import server/scenarios { anonymous }
-import ./helpers { add_editor, add_player, lead, release_edition, start_edition, with_server }
+import ./helpers {
+  add_editor, add_player, lead, lineup_of, set_up_league, release_edition, start_edition,
+  with_server,
+}
 
 with scenarios, Keys, keys.KeyChecks = helpers.fake_keys()
 
@@ -47,5 +50,34 @@ test "a retry doesn't add a player twice, even if a reply is lost" {
     _ = simulate(only: [:lost_reply], () => client.post("/editions/2027/players", body))
     expect client.post("/editions/2027/players", body).int_at("id") == 1
     expect lead().get("/editions/2027/players").int_at("items.size") == 1
+  })
+}
+
+test "new positions cost a player their slot, and let them replace a placeholder" {
+  with_server(() => {
+    league = set_up_league()
+    path = "/editions/2027/players/{league.star}"
+    reply = lead().patch(path, `{"positions":["goalkeeper"]}`)
+    expect reply.int_at("teams.size") == 2
+    expect lineup_of(2027, league.rovers, "Away")[9] == league.reserve
+    for id in [league.rovers, league.nation] {
+      expect lineup_of(2027, id, "Home")[0] == league.star
+    }
+
+    expect lead().get(path).int_at("rating") == 90
+  })
+}
+
+test "a new rating moves nobody, and a placeholder can't be edited" {
+  with_server(() => {
+    league = set_up_league()
+    path = "/editions/2027/players/{league.reserve}"
+    expect lead().patch(path, `{"rating":99}`).body == `{"teams":[]}`
+    expect lead().get(path).int_at("rating") == 99
+    expect lead().patch(path, `{"positions":[]}`).status() == 400
+
+    stand_in = lineup_of(2027, league.rovers, "Home")[0]
+    expect lead().patch("/editions/2027/players/{stand_in}", `{"rating":99}`).text_at("code")
+      == "placeholder"
   })
 }

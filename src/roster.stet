@@ -33,6 +33,15 @@ pub fn real_player(edit tx: Tx, draft: Draft, id: Int) -> Player {
   found
 }
 
+// The caller has to repair the player's teams afterward, or the commit may be refused.
+pub fn update_player(edit tx: Tx, draft: Draft, id: Int, new: Player) {
+  tx.must_change("""
+    update {draft.players()}
+    set name = {new.name}, positions = {new.positions}::text[], rating = {new.rating}
+    where id = {id}
+    """)
+}
+
 pub fn is_retired(edit tx: Tx, draft: Draft, id: Int) -> Bool {
   error.found(tx.one<Bool>("select is_retired from {draft.players()} where id = {id}"))
 }

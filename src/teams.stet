@@ -19,6 +19,7 @@ pub fn add_routes(edit router: http.Router<Text>) {
   router.query("GET /editions/:year/teams/:id", show)
   router.change("POST /editions/:year/teams", add)
   router.change("PATCH /editions/:year/teams/:id", rename)
+  router.change("DELETE /editions/:year/teams/:id", disband)
 }
 
 data Summary is Json, Row { id: Int, name: Text, kind: Kind }
@@ -60,4 +61,10 @@ data NewName is Json { name: Name }
 
 fn rename(draft: Draft, edit tx: Tx, id: Int, new: NewName) {
   tx.must_change("update {draft.teams()} set name = {new.name} where id = {id}")
+}
+
+// Its real players stay in the edition, and its placeholders go with its formations.
+fn disband(draft: Draft, edit tx: Tx, id: Int) {
+  _ = roster.update_team(edit tx, draft, id, (edited, _) => edited.formations.clear())
+  tx.must_change("delete from {draft.teams()} where id = {id}")
 }
