@@ -87,8 +87,8 @@ pub Viewed is verbs.Caller<Text> {
 
 // Players' ids come from a counter and not a sequence, so that a repair can number its placeholders
 // without asking the database. The draft's lock protects it.
-pub fn next_player_id(edit tx: Tx, draft: Draft) -> Int {
-  row.required(tx.one<Int>("select next_player_id from {editions()} where year = {draft.year}"))
+pub fn next_player_id(edit tx: Tx, year: Int) -> Int {
+  row.required(tx.one<Int>("select next_player_id from {editions()} where year = {year}"))
 }
 
 pub fn set_next_player_id(edit tx: Tx, draft: Draft, id: Int) {

@@ -8,6 +8,7 @@ import server/owned
 import server/row
 import server/verbs { Verbs }
 import ./access { Lead }
+import ./roster
 
 pub fn add_routes(edit router: http.Router<Text>) {
   router.read("GET /editions", list)
@@ -47,9 +48,16 @@ fn start(lead: Lead, edit tx: Tx, new: NewEdition) -> Created<Edition> {
     }
   }
 
-  Created(row.required(tx.execute_one<Edition>("""
+  started = row.required(tx.execute_one<Edition>("""
     insert into {editions} (year, previous_year) values ({new.year}, {latest?.year}) returning *
-    """)))
+    """))
+
+  if latest is some(previous) {
+    draft = access.lock_draft(edit tx, new.year)
+    roster.copy_from(edit tx, draft, previous.year)
+  }
+
+  Created(started)
 }
 
 fn release(lead: Lead, edit tx: Tx, year: Int) -> Edition {

@@ -1,7 +1,11 @@
 import keys
 import tasks
 import server/scenarios
-import ./helpers { add_editor, lead, release_edition, start_edition, with_server }
+import ./helpers {
+  add_editor, add_player, contents_of, set_up_league, transfer_to, lead, release_edition,
+  start_edition, with_server,
+}
+import ./samples
 
 with scenarios, Keys, keys.KeyChecks = helpers.fake_keys()
 
@@ -48,5 +52,72 @@ test "a lead can discard a draft, but not a released edition" {
     expect lead().get("/editions/2207").status() == 404
     expect start_edition(2027).status() == 201 and release_edition(2027).status() == 200
     expect lead().delete("/editions/2027").text_at("code") == "released"
+  })
+}
+
+test "a new edition is a copy of the last, which its edits and its discarding leave alone" {
+  with_server(() => {
+    league = set_up_league()
+    expect lead().put("/editions/2027/players/{league.reserve}/retirement", "").status() == 200
+    newest = add_player(2027, 50, [:left_back])
+    expect release_edition(2027).status() == 200
+    released = contents_of(2027)
+
+    expect start_edition(2028).status() == 201 and contents_of(2028) == released
+    expect add_player(2028, 50, [:left_back]) == newest + 1
+    expect transfer_to(2028, league.star, league.city).status() == 200
+    expect lead().delete("/editions/2028/teams/{league.nation}").status() == 204
+    expect contents_of(2028) != released and contents_of(2027) == released
+
+    expect lead().delete("/editions/2028").status() == 204 and contents_of(2027) == released
+    expect start_edition(2028).status() == 201 and contents_of(2028) == released
+  })
+}
+
+test "every write to a released edition is refused" {
+  with_server(() => {
+    league = set_up_league()
+    _ = release_edition(2027)
+    released = contents_of(2027)
+    (star, rovers) =
+      ("/editions/2027/players/{league.star}", "/editions/2027/teams/{league.rovers}")
+    for reply in [
+      lead().post("/editions/2027/players", `{"name":"Ivo","positions":["striker"],"rating":50}`),
+      lead().patch(star, `{"rating":1}`),
+      transfer_to(2027, league.star, league.city),
+      helpers.select(2027, league.partner, league.nation),
+      lead().delete("{star}/club"),
+      lead().delete("{star}/national-side"),
+      lead().put("{star}/retirement", ""),
+      lead().delete("{star}/retirement"),
+      lead().post("/editions/2027/teams", `{"name":"United","kind":"club"}`),
+      lead().patch(rovers, `{"name":"United"}`),
+      lead().delete(rovers),
+      helpers.save_formation(2027, league.rovers, "Cup", samples.open_plan()),
+      lead().delete("{rovers}/formations/Home"),
+    ] {
+      expect reply.status() == 409 and reply.text_at("code") == "released"
+    }
+
+    expect contents_of(2027) == released
+  })
+}
+
+test "a transfer that races a release is either in it or refused" {
+  with_server(() => {
+    league = set_up_league()
+    head_start = each(0ms, 1ms, 3ms, 10ms)
+    (moved, released) = tasks.all(
+      () => transfer_to(2027, league.star, league.city).status(),
+      () => {
+        scenarios.wait(head_start)
+        expect release_edition(2027).status() == 200
+        contents_of(2027)
+      },
+    )
+
+    club = lead().get("/editions/2027/players/{league.star}").int_at("club_id")
+    expect (moved, club) == (200, league.city) or (moved, club) == (409, league.rovers)
+    expect contents_of(2027) == released
   })
 }

@@ -97,3 +97,13 @@ pub fn set_up_league() -> League {
   expect save_formation(2027, league.rovers, "Away", open_plan()).status() == 200
   league
 }
+
+// All that the API shows of an edition's players and teams.
+pub fn contents_of(year: Int) -> List<Text> {
+  teams = lead().get("/editions/{year}/teams")
+  sheets = List.filled_by(
+    teams.int_at("items.size"),
+    at => sheet(year, teams.int_at("items.{at}.id")).body,
+  )
+  sheets + [lead().get("/editions/{year}/players").body]
+}

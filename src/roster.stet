@@ -10,7 +10,7 @@ import ./team { Kind, Team }
 
 // Returns the new player's id.
 pub fn add_player(edit tx: Tx, draft: Draft, new: Player) -> Int {
-  id = access.next_player_id(edit tx, draft)
+  id = access.next_player_id(edit tx, draft.year)
   insert_player(edit tx, draft, id, new)
   access.set_next_player_id(edit tx, draft, id + 1)
   id
@@ -106,7 +106,7 @@ pub fn update_team(
   change: fn(edit Team, edit Int) fails error.Error,
 ) -> (Team, Team) {
   before = error.found(load_team(edit tx, draft.year, id))
-  first_id = access.next_player_id(edit tx, draft)
+  first_id = access.next_player_id(edit tx, draft.year)
   var after = before, next_id = first_id
   change(edit after, edit next_id)
   after.repair(edit next_id)
@@ -157,4 +157,33 @@ fn insert_formation(edit tx: Tx, draft: Draft, team_id: Int, name: Str, saved: F
   })
 
   _ = tx.insert_all(draft.slots(), rows)
+}
+
+// Fills an empty draft with an exact copy of another edition, ids included.
+pub fn copy_from(edit tx: Tx, draft: Draft, source: Int) {
+  year = draft.year
+  next_id = access.next_player_id(edit tx, source)
+  access.set_next_player_id(edit tx, draft, next_id)
+  tx.execute("""
+    insert into {draft.players()} (year, id, name, positions, rating, is_placeholder, is_retired)
+    select {year}, id, name, positions, rating, is_placeholder, is_retired
+    from {access.players(source)}
+    """)
+  tx.execute("""
+    insert into {draft.teams()} (year, id, name, kind)
+    select {year}, id, name, kind from {access.teams(source)}
+    """)
+  tx.execute("""
+    insert into {draft.members()} (year, team_id, kind, player_id)
+    select {year}, team_id, kind, player_id from {access.members(source)}
+    """)
+  tx.execute("""
+    insert into {draft.formations()} (year, team_id, name, captain, penalties, free_kicks, corners)
+    select {year}, team_id, name, captain, penalties, free_kicks, corners
+    from {access.formations(source)}
+    """)
+  tx.execute("""
+    insert into {draft.slots()} (year, team_id, formation_name, number, position, player_id)
+    select {year}, team_id, formation_name, number, position, player_id from {access.slots(source)}
+    """)
 }
