@@ -9,6 +9,7 @@ import server/row
 import server/verbs { Verbs }
 import ./access { Lead }
 import ./roster
+import ./unfinished
 
 pub fn add_routes(edit router: http.Router<Text>) {
   router.read("GET /editions", list)
@@ -60,8 +61,17 @@ fn start(lead: Lead, edit tx: Tx, new: NewEdition) -> Created<Edition> {
   Created(started)
 }
 
-fn release(lead: Lead, edit tx: Tx, year: Int) -> Edition {
+data ReleaseOptions is http.Query { allow_unfinished: Bool = false }
+
+fn release(lead: Lead, edit tx: Tx, year: Int, options: ReleaseOptions) -> Edition {
   draft = access.lock_draft(edit tx, year)
+  if not options.allow_unfinished and unfinished.has_any(edit tx, year) {
+    fail error.conflict(
+      "Some teams use placeholders or have no formation. To release anyway, add ?allow_unfinished=true.",
+      code: "unfinished",
+    )
+  }
+
   row.required(tx.execute_one<Edition>("""
     update {access.editions_for(lead)} set released_at = now() where year = {draft.year}
     returning *

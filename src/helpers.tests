@@ -37,7 +37,9 @@ pub fn start_edition(year: Int) -> Reply {
   lead().post("/editions", json.object().int("year", year).finish())
 }
 
-pub fn release_edition(year: Int) -> Reply { lead().post("/editions/{year}/release", "") }
+pub fn release_edition(year: Int) -> Reply {
+  lead().post("/editions/{year}/release?allow_unfinished=true", "")
+}
 
 pub fn add_player(year: Int, rating: Int, positions: [Position]) -> Int {
   body =

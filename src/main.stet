@@ -16,6 +16,7 @@ import ./formations
 import ./moves
 import ./players
 import ./teams
+import ./unfinished
 
 fn add_routes(edit router: http.Router<Text>) {
   accounts.add_routes(edit router)
@@ -24,6 +25,7 @@ fn add_routes(edit router: http.Router<Text>) {
   teams.add_routes(edit router)
   formations.add_routes(edit router)
   moves.add_routes(edit router)
+  unfinished.add_routes(edit router)
   router.health("/healthz", () => true)
 }
 

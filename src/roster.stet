@@ -61,6 +61,9 @@ pub fn kind_of(edit tx: Tx, draft: Draft, team_id: Int) -> Kind? {
   tx.one<Kind>("select kind from {draft.teams()} where id = {team_id}")
 }
 
+pub data TeamId { id: Int }
+pub TeamId is Row
+
 data TeamRow is Row { id: Int, name: Text, kind: Kind }
 data MemberRow is Row { id: Int, details: Player }
 
