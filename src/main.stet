@@ -15,6 +15,7 @@ import ./editions
 import ./formations
 import ./moves
 import ./players
+import ./since_last_year
 import ./teams
 import ./unfinished
 
@@ -26,6 +27,7 @@ fn add_routes(edit router: http.Router<Text>) {
   formations.add_routes(edit router)
   moves.add_routes(edit router)
   unfinished.add_routes(edit router)
+  since_last_year.add_routes(edit router)
   router.health("/healthz", () => true)
 }
 

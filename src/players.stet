@@ -20,7 +20,7 @@ pub fn add_routes(edit router: http.Router<Text>) {
   router.change("PATCH /editions/:year/players/:id", amend)
 }
 
-data Profile {
+pub data Profile {
   id: Int,
   name: Text,
   positions: List<Position>,
@@ -31,10 +31,10 @@ data Profile {
   national_side_id: Int?,
 }
 
-Profile is Json { writes_null = true }
-Profile is Row
+pub Profile is Json { writes_null = true }
+pub Profile is Row
 
-fn profiles(year: Int) -> sql.Rows<Profile> {
+pub fn profiles(year: Int) -> sql.Rows<Profile> {
   """
     select id, name, positions, rating, is_placeholder, is_retired,
       club.team_id as club_id, side.team_id as national_side_id
