@@ -1,5 +1,8 @@
 import server/scenarios { anonymous }
-import ./helpers { add_editor, lead, with_server }
+import ./helpers {
+  add_editor, contents_of, lead, release_edition, set_up_league, start_edition, transfer_to,
+  with_server,
+}
 
 with scenarios, Keys, KeyChecks = helpers.fake_keys()
 
@@ -10,5 +13,54 @@ test "only a lead hands out tokens, and a new token ends the last one" {
     expect ann.post("/accounts/2/token", "").status() == 403
     expect lead().post("/accounts/2/token", "").status() == 201
     expect ann.post("/accounts/2/token", "").status() == 401
+  })
+}
+
+test "whatever fails, a transfer is done whole or not at all" {
+  set_time_limit(5m)
+  with_server(() => {
+    league = set_up_league()
+    before = contents_of(2027)
+    reply = simulate(() => transfer_to(2027, league.star, league.city))
+    after = contents_of(2027)
+
+    // If the first one was saved, this retry finds nothing to do.
+    retry = transfer_to(2027, league.star, league.city)
+    was_saved = retry.int_at("teams.size") == 0
+    expect after == if was_saved { contents_of(2027) } else { before }
+    if reply.end is :status(200) { expect was_saved }
+  })
+}
+
+test "whatever fails, an edition is copied whole or not at all" {
+  set_time_limit(5m)
+  with_server(() => {
+    _ = set_up_league()
+    _ = release_edition(2027)
+    reply = simulate(() => start_edition(2028))
+    if lead().get("/editions/2028").status() == 404 {
+      expect reply.end is not :status(201) and start_edition(2028).status() == 201
+    }
+
+    expect contents_of(2028) == contents_of(2027)
+  })
+}
+
+test "a stranger can read nothing, and an editor can't do a lead's work" {
+  with_server(() => {
+    _ = set_up_league()
+    ann = add_editor("ann")
+    for path in [
+      "", "/players", "/players/1", "/teams", "/teams/1", "/placeholders", "/changes/players",
+      "/changes/teams",
+    ] {
+      expect anonymous().get("/editions/2027{path}").status() == 401
+      expect ann.get("/editions/2027{path}").status() == 200
+    }
+
+    expect anonymous().get("/editions").status() == 401
+    expect anonymous().put("/editions/2027/players/1/retirement", "").status() == 401
+    expect ann.put("/editions/2027/players/1/retirement", "").status() == 200
+    expect ann.post("/accounts", `{"name":"bo","role":"lead"}`).status() == 403
   })
 }
