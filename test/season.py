@@ -1,0 +1,152 @@
+#!/usr/bin/env python3
+"""Plays a season on two copies of the built server, with editors working at the same time.
+
+It takes PROGRAM, PORT and an empty database's DATABASE_URL from the environment, and CLUBS for the
+league's size. One more club is as large as the quotas allow.
+"""
+import http.client, json, os, random, subprocess, tempfile, threading, time
+from concurrent.futures import ThreadPoolExecutor
+
+TOKEN = "a token that only this script uses"
+PORTS = [int(os.environ["PORT"]), int(os.environ["PORT"]) + 1]
+CLUBS = int(os.environ.get("CLUBS", "12"))
+SHAPE = ["goalkeeper", "right_back", "center_back", "center_back", "left_back", "right_wing",
+         "central_midfield", "central_midfield", "left_wing", "striker", "striker"]
+PLAN = {"slots": [{"position": position} for position in SHAPE]}
+rng = random.Random(2027)
+local = threading.local()
+slowest = {}
+
+
+def call(method, path, body=None, expect=(200, 201, 204)):
+    if not hasattr(local, "connection"):
+        local.connection = http.client.HTTPConnection("127.0.0.1", random.choice(PORTS), timeout=120)
+    began = time.monotonic()
+    local.connection.request(method, path, None if body is None else json.dumps(body),
+                             {"Authorization": f"Bearer {TOKEN}", "Content-Type": "application/json"})
+    reply = local.connection.getresponse()
+    text = reply.read()
+    assert reply.status in expect, (method, path, reply.status, text)
+    route = method + " " + "/".join(part for part in path.split("?")[0].split("/") if not part[:1].isdigit())
+    slowest[route] = max(slowest.get(route, 0), time.monotonic() - began)
+    return json.loads(text) if text else None
+
+
+def in_parallel(work, items):
+    with ThreadPoolExecutor(6) as pool:
+        results = list(pool.map(work, items))
+    local.__dict__.clear()  # The server may have closed this thread's idle connection.
+    return results
+
+
+def pages(path):
+    page = call("GET", path)
+    items = page["items"]
+    while page.get("next"):
+        page = call("GET", f"{path}?after={page['next']}")
+        items += page["items"]
+    return items
+
+
+def add_team(kind, squad, formations):
+    team = call("POST", "/editions/2027/teams", {"name": "T" * 100, "kind": kind})["id"]
+    for player in squad:
+        route = "club" if kind == "club" else "national-side"
+        call("PUT", f"/editions/2027/players/{player}/{route}", {"team_id": team})
+    for number in range(formations):
+        call("PUT", f"/editions/2027/teams/{team}/formations/{number:0100}", PLAN)
+    return team
+
+
+def add_player(number):
+    positions = [SHAPE[number % 11], rng.choice(SHAPE[1:])]
+    details = {"name": f"{number:0100}", "positions": positions, "rating": rng.randint(45, 95)}
+    return call("POST", "/editions/2027/players", details)["id"]
+
+
+def checked_sheets(year, teams):
+    sheets = in_parallel(lambda team: call("GET", f"/editions/{year}/teams/{team}"), teams)
+    for sheet in sheets:
+        squad = {member["id"]: member for member in sheet["squad"]}
+        for formation in sheet["formations"].values():
+            starters = {slot["player_id"] for slot in formation["slots"]}
+            assert len(formation["slots"]) == len(starters) == 11
+            assert all(slot["position"] in squad[slot["player_id"]]["positions"] for slot in formation["slots"])
+            assert set(formation["duties"].values()) <= starters
+    return dict(zip(teams, sheets))
+
+
+def season():
+    call("POST", "/editions", {"year": 2027})
+    players = in_parallel(add_player, range(200 + CLUBS * 28))
+    giants, others = players[:200], players[200:]
+    giant = add_team("club", giants, 50)
+    clubs = in_parallel(lambda at: add_team("club", others[at * 28:][:28], 5), range(CLUBS))
+    sides = in_parallel(lambda at: add_team("national", others[at * 168:][:168:7], 5), range(CLUBS // 6))
+    teams = [giant] + clubs + sides
+
+    full = call("PUT", f"/editions/2027/players/{others[0]}/club", {"team_id": giant}, expect=[409])
+    assert full["code"] == "squad_full"
+    full = call("PUT", f"/editions/2027/teams/{giant}/formations/0", PLAN, expect=[409])
+    assert full["code"] == "too_many_formations"
+
+    call("POST", "/editions/2027/release?allow_unfinished=true")
+    released = checked_sheets(2027, teams)
+    call("POST", "/editions", {"year": 2028})
+    assert pages("/editions/2028/changes/teams") == pages("/editions/2028/changes/players") == []
+    assert checked_sheets(2028, teams) == released
+
+    moves = [(rng.choice(others), rng.choice(clubs)) for _ in range(CLUBS * 6)]
+    in_parallel(lambda move: call("PUT", f"/editions/2028/players/{move[0]}/club", {"team_id": move[1]}), moves)
+    assert checked_sheets(2028, sides) == {side: released[side] for side in sides}
+
+    starters = [slot["player_id"] for slot in next(iter(released[giant]["formations"].values()))["slots"]]
+    retiring = starters[:3] + [player for player in others if rng.random() < 0.3]
+    in_parallel(lambda player: call("PUT", f"/editions/2028/players/{player}/retirement"), retiring)
+
+    now = checked_sheets(2028, teams)
+    unfinished = [team for team in sorted(teams) if any(each["is_placeholder"] for each in now[team]["squad"])]
+    assert unfinished and [each["id"] for each in pages("/editions/2028/placeholders")] == unfinished
+    changed = [team for team in sorted(teams) if now[team] != released[team]]
+    assert [each["id"] for each in pages("/editions/2028/changes/teams")] == changed
+    before = {each["id"]: each for each in pages("/editions/2027/players")}
+    changed = [each for each in pages("/editions/2028/players")
+               if not each["is_placeholder"] and each != before[each["id"]]]
+    assert [each["after"] for each in pages("/editions/2028/changes/players")] == changed
+    assert len(pages("/editions/2027/changes/teams")) == len(teams)
+
+    call("DELETE", f"/editions/2028/teams/{giant}")
+    call("DELETE", "/editions/2028")
+    assert checked_sheets(2027, teams) == released
+
+
+def wait_until_up(port):
+    for _ in range(600):
+        try:
+            connection = http.client.HTTPConnection("127.0.0.1", port, timeout=5)
+            connection.request("GET", "/healthz")
+            if connection.getresponse().status == 200:
+                return
+        except OSError:
+            pass
+        time.sleep(0.1)
+    raise SystemExit("the server didn't start")
+
+
+with tempfile.TemporaryFile("w+") as log:
+    servers = [subprocess.Popen([os.environ["PROGRAM"]], stderr=log,
+                                env={**os.environ, "PORT": str(port), "ADMIN_TOKEN": TOKEN}) for port in PORTS]
+    try:
+        for port in PORTS:
+            wait_until_up(port)
+        season()
+    except BaseException:
+        log.seek(0)
+        print(*log.readlines()[-20:], sep="")
+        raise
+    finally:
+        for route, seconds in sorted(slowest.items()):
+            print(f"{seconds:7.3f} s at worst  {route}")
+        for server in servers:
+            server.terminate()
+            server.wait()
