@@ -14,9 +14,13 @@ import ./unfinished
 pub fn add_routes(edit router: http.Router<Text>) {
   router.read("GET /editions", list)
   router.query("GET /editions/:year", show)
-  router.change("POST /editions", start)
   router.change("POST /editions/:year/release", release)
-  router.change("DELETE /editions/:year", discard)
+
+  // These write every row of an edition.
+  router.with(http.Options { time_limit: 5m }, whole => {
+    whole.change("POST /editions", start)
+    whole.change("DELETE /editions/:year", discard)
+  })
 }
 
 type Year = Int where 1 <= it <= 9999

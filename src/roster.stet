@@ -189,4 +189,7 @@ pub fn copy_from(edit tx: Tx, draft: Draft, source: Int) {
     insert into {draft.slots()} (year, team_id, formation_name, number, position, player_id)
     select {year}, team_id, formation_name, number, position, player_id from {access.slots(source)}
     """)
+
+  // Until its statistics have the new year, Postgres plans each query of it as if it had one row.
+  tx.execute("analyze player, team, member, formation, slot")
 }
