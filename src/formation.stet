@@ -77,7 +77,7 @@ pub spec fn Formation.is_sound(self, squad: Squad) -> Bool {
 pub fn build(edit squad: Squad, edit next_id: Int, plan: Plan) -> Formation {
   proved require lineup.ids_are_below(squad, next_id)
   claim lineup.ids_are_below(squad, next_id) and lineup.only_gained_placeholders(old squad, squad)
-  claim result.is_sound(squad)
+  claim result.is_sound(squad) and lineup.passes_over_nobody(old squad, plan.slots, result.slots)
   claim every i in 0..11 {
     result.slots[i].position == plan.slots[i].position
       and if lineup.can_stay(old squad, plan.slots, i) {

@@ -29,7 +29,8 @@ pub spec fn needs_its_placeholders(squad: Squad, slots: [Slot]) -> Bool {
     every slot in slots {
       if not member.is_placeholder
           and member.positions.has(slot.position)
-          and is_placeholder(squad, slot.player_id) {
+          and squad.get(slot.player_id) is some(starter)
+          and starter.is_placeholder {
         any other in slots { other.player_id == id }
       }
     }
@@ -55,6 +56,22 @@ pub spec fn can_stay(squad: Squad, plan: [PlannedSlot], at: Int) -> Bool {
     and every earlier in 0..at { plan[earlier].player_id != some(id) }
 }
 
+// Wherever the plan's player was replaced, no reserve who could play there has a higher rating.
+pub spec fn passes_over_nobody(squad: Squad, plan: [PlannedSlot], slots: [Slot]) -> Bool {
+  slots.size == plan.size and every id, member in squad {
+    every i in 0..plan.size {
+      if not member.is_placeholder
+          and member.positions.has(plan[i].position)
+          and plan[i].player_id != some(slots[i].player_id)
+          and not slots.any(slot => slot.player_id == id) {
+        squad.get(slots[i].player_id) is some(chosen)
+          and not chosen.is_placeholder
+          and chosen.rating >= member.rating
+      }
+    }
+  }
+}
+
 // Adds any placeholders that it needs to the squad, and numbers them from `next_id`.
 pub fn fill(edit squad: Squad, edit next_id: Int, plan: [PlannedSlot]) -> List<Slot> {
   proved require ids_are_below(squad, next_id)
@@ -66,17 +83,7 @@ pub fn fill(edit squad: Squad, edit next_id: Int, plan: [PlannedSlot]) -> List<S
     if can_stay(old squad, plan, i) { plan[i].player_id == some(result[i].player_id) }
   }
 
-  // No reserve is passed over for a replacement with a lower rating.
-  claim every id, member in old squad {
-    every i in 0..plan.size {
-      if not member.is_placeholder
-          and member.positions.has(plan[i].position)
-          and plan[i].player_id != some(result[i].player_id)
-          and not result.any(slot => slot.player_id == id) {
-        rating_of(squad, result[i].player_id) >= member.rating
-      }
-    }
-  }
+  claim passes_over_nobody(old squad, plan, result)
 
   positions = plan.map(slot => slot.position)
   var picks: Picks = List.filled(plan.size, none)

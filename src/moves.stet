@@ -29,6 +29,14 @@ pub Repairs is row_ids.Searchable { skip teams }
 data Destination is Json { team_id: Int }
 
 fn transfer(draft: Draft, edit tx: Tx, id: Int, to: Destination) -> Repairs {
+  // It changes only teams that the database says are clubs.
+  claim before roster.update_team(_, _, changed, _) {
+    roster.team_of(kind: :club) returned some(changed)
+      or roster.kind_of(team_id: changed) returned some(:club)
+  }
+
+  claim never uses db.Db.write except [roster.update_team]
+
   move(edit tx, draft, id, :club, to.team_id)
 }
 

@@ -99,7 +99,6 @@ fn best_first(squad: Squad) -> List<Int> {
 }
 
 // Puts the player in a hole, or else in a slot that hasn't been tried and whose player can move on.
-// It tries a slot only once, so it recurses no deeper than the lineup is long.
 fn find_slot(
   squad: Squad,
   positions: [Position],
@@ -113,6 +112,8 @@ fn find_slot(
     if tried[i] { picks[i] is not none }
   }
 
+  decreases tried.count(was_tried => not was_tried)
+  claim terminates
   claim is_legal(squad, positions, picks) and tried.size == picks.size
   claim every i in 0..picks.size {
     if tried[i] { picks[i] is not none }
@@ -161,6 +162,8 @@ fn find_slot(
     if tried[at] or not can_play(squad, id, position) { continue }
     tried[at] = true
     picks[at] = id
+
+    // allow(deep-input): it tries a slot only once, so it goes no deeper than the lineup is long.
     if find_slot(squad, positions, displaced, edit picks, edit tried) { return true }
     picks[at] = displaced
   }

@@ -110,6 +110,8 @@ pub fn update_team(
 ) -> (Team, Team) {
   before = error.found(load_team(edit tx, draft.year, id))
   first_id = access.next_player_id(edit tx, draft.year)
+  if before.squad.any((member_id, _) => member_id >= first_id) { panic("the next id is taken") }
+
   var after = before, next_id = first_id
   change(edit after, edit next_id)
   after.repair(edit next_id)

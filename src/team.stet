@@ -38,6 +38,22 @@ spec fn is_undisturbed(squad: Squad, before: Formation, after: Formation) -> Boo
     }
 }
 
+// Wherever a starter was replaced, no reserve who could play there has a higher rating.
+spec fn has_best_replacements(squad: Squad, before: Formation, after: Formation) -> Bool {
+  every id, member in squad {
+    every i in 0..11 {
+      if not member.is_placeholder
+          and member.positions.has(before.slots[i].position)
+          and after.slots[i].player_id != before.slots[i].player_id
+          and not after.fields(id) {
+        squad.get(after.slots[i].player_id) is some(chosen)
+          and not chosen.is_placeholder
+          and chosen.rating >= member.rating
+      }
+    }
+  }
+}
+
 // Call this after any change to the squad. New placeholders are numbered from `next_id`.
 pub fn Team.repair(edit self, edit next_id: Int) {
   require @squad.all((id, _) => id < next_id)
@@ -55,7 +71,9 @@ pub fn Team.repair(edit self, edit next_id: Int) {
   }
 
   claim every name, before in old @formations {
-    @formations.get(name) is some(after) and is_undisturbed(old @squad, before, after)
+    @formations.get(name) is some(after)
+      and is_undisturbed(old @squad, before, after)
+      and has_best_replacements(old @squad, before, after)
   }
 
   var repaired = Map<Text, Formation>()
@@ -64,10 +82,15 @@ pub fn Team.repair(edit self, edit next_id: Int) {
     invariant every _, done in repaired { done.is_sound(@squad) }
     invariant every done, before in @formations {
       _rest.has(done)
-        or (repaired.get(done) is some(after) and is_undisturbed(old @squad, before, after))
+        or (repaired.get(done) is some(after)
+          and is_undisturbed(old @squad, before, after)
+          and has_best_replacements(old @squad, before, after))
     }
 
-    repaired[name] = formation.build(edit @squad, edit next_id, saved.as_plan())
+    rebuilt = formation.build(edit @squad, edit next_id, saved.as_plan())
+    prove is_undisturbed(old @squad, saved, rebuilt)
+    prove has_best_replacements(old @squad, saved, rebuilt)
+    repaired[name] = rebuilt
   }
 
   @formations = repaired
