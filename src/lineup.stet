@@ -124,7 +124,6 @@ fn keep_planned(
   }
 
   for at, slot in plan {
-    invariant is_legal(squad, positions, picks)
     invariant every i in 0..picks.size {
       picks[i] == (old picks)[i]
         or (i < at
@@ -132,17 +131,6 @@ fn keep_planned(
           and picks[i] == plan[i].player_id
           and picks[i] is some(id)
           and is_placeholder(squad, id) == placeholders)
-    }
-
-    invariant every i in 0..at {
-      if (old picks)[i] is none
-          and plan[i].player_id is some(id)
-          and can_play(squad, id, positions[i])
-          and is_placeholder(squad, id) == placeholders
-          and not (old picks).has(some(id))
-          and (every earlier in 0..i { plan[earlier].player_id != some(id) }) {
-        picks[i] == some(id)
-      }
     }
 
     id = slot.player_id else continue

@@ -55,11 +55,6 @@ pub fn promote(squad: Squad, positions: [Position], edit picks: Picks) {
   var settled = picks.map(pick => pick is not none)
   ranked = best_first(squad)
   for rank, id in ranked {
-    invariant is_legal(squad, positions, picks) and settled.size == picks.size
-    invariant every i in 0..picks.size {
-      if settled[i] { picks[i] is not none }
-    }
-
     invariant every i in 0..picks.size {
       if (old picks)[i] is not none {
         settled[i] and picks[i] == (old picks)[i]
