@@ -1,3 +1,75 @@
 # Next Season's Game Rosters
 
-An HTTP service on Postgres that keeps a football game's rosters, one edition a year. SPEC.md says what it's for.
+An HTTP service on Postgres that keeps a football game's rosters. Each year's edition starts as a copy of the last. Editors enter transfers and retirements, and the service repairs every formation that they affect: it promotes reserves by position and rating, creates marked placeholders where nobody can play, and hands on the captaincy and the kicks. The release lead sees which teams still use placeholders and what has changed, and then releases the edition for good. NOTES.md has the choices that SPEC.md left open.
+
+## Running it
+It needs Postgres 14 or later. `stet build` writes the program to tmp/main.
+
+    export ADMIN_TOKEN=$(openssl rand -hex 16)   # the first release lead's token
+    kit/bin/with-database tmp/main &             # on a development database, unless DATABASE_URL is set
+
+It listens on 127.0.0.1:8080, unless `HOST` and `PORT` say otherwise. Several copies can share a database. Once it's up, this makes a club with one player, and retires him the next year:
+
+    api() { curl -s -X "$1" "127.0.0.1:8080$2" -H "Authorization: Bearer $ADMIN_TOKEN" ${3:+--json "$3"}; echo; }
+    api POST /editions '{"year": 2027}'
+    api POST /editions/2027/teams '{"name": "Harbour Rovers", "kind": "club"}'
+    api POST /editions/2027/players '{"name": "Ivo Brandt", "positions": ["striker"], "rating": 84}'
+    api PUT /editions/2027/players/1/club '{"team_id": 1}'
+    api PUT /editions/2027/teams/1/formations/4-4-2 '{"slots": [{"position": "goalkeeper"},
+      {"position": "right_back"}, {"position": "center_back"}, {"position": "center_back"},
+      {"position": "left_back"}, {"position": "right_wing"}, {"position": "central_midfield"},
+      {"position": "central_midfield"}, {"position": "left_wing"}, {"position": "striker"},
+      {"position": "striker", "player_id": 1}], "duties": {"captain": 1}}'
+    api POST '/editions/2027/release?allow_unfinished=true'
+    api POST /editions '{"year": 2028}'
+    api PUT /editions/2028/players/1/retirement
+    api GET /editions/2028/placeholders
+    api GET /editions/2028/changes/teams
+
+## The API
+Every request but `GET /healthz` needs a bearer token. A list comes as `{"items", "next"}`: pass `next` as `?after=` for the following page, and `?limit=` for shorter ones. A write that's retried with the same `Idempotency-Key` header is done once. An error is `{"error"}`, with a `code` if a rule refused the request.
+
+| For leads only | |
+|-|-|
+| `POST /accounts` | `{name, role}`, where the role is `editor` or `lead` |
+| `POST /accounts/:id/token` | Gives the account a new token, and ends its last |
+| `POST /editions` | `{year}`. Starts a draft, as a copy of the latest edition |
+| `POST /editions/:year/release` | If any team is on the placeholder list, it needs `?allow_unfinished=true` |
+| `DELETE /editions/:year` | Discards a draft |
+
+Editors and leads can read `GET /editions` and `GET /editions/:year`, and use the routes below. Those marked † reply with the repairs that they made.
+
+| Under `/editions/:year` | |
+|-|-|
+| `GET /players`, `GET /players/:id` | The list takes `?name=` and `?position=` |
+| `POST /players`, `PATCH /players/:id` † | `{name, positions, rating}`. Only the PATCH makes repairs |
+| `PUT`, `DELETE /players/:id/club` † | `{team_id}` transfers the player, and DELETE leaves them without a club |
+| `PUT`, `DELETE /players/:id/national-side` † | The same, for national selection |
+| `PUT /players/:id/retirement` † | Takes the player out of both squads. DELETE brings them back, with no team |
+| `GET /teams`, `GET /teams/:id` | The list takes `?kind=`. One team comes with its squad and formations |
+| `POST /teams` | `{name, kind}`, where the kind is `club` or `national` |
+| `PATCH`, `DELETE /teams/:id` | `{name}` renames the team, and DELETE disbands it |
+| `PUT`, `DELETE /teams/:id/formations/:name` | `{slots, duties}`, as above. Any player or duty that's left out is chosen for you |
+| `GET /placeholders` | The teams that use placeholders or have no formation |
+| `GET /changes/players`, `GET /changes/teams` | What differs from the previous edition |
+
+A rating is 1 to 99. The positions are those in the example, `defensive_midfield` and `attacking_midfield`. The duties are `captain`, `penalties`, `free_kicks` and `corners`.
+
+## What's proved, and what isn't
+**Proved,** of a team as it's held in memory. Reading its rows and writing them back are only tested.
+- Whenever a team is saved, each lineup has eleven different players from its squad, each able to play their position, and the captain and the duty takers are among them. No placeholder plays where a real reserve could.
+- A repair passes over no reserve for a replacement with a lower rating.
+- A repair keeps each formation's shape, each real starter who can stay, and the duties of the real players who are in the lineup. It adds, removes and changes no real player, and leaves no placeholder that isn't in a lineup.
+- A transfer saves only teams that the database said were clubs. That saving a club touches no national side's rows is only tested.
+
+**Checked by the database at every commit,** whichever program writes:
+- Nothing of a released edition is added, changed or deleted.
+- Each lineup has eleven different players from its squad, who can play there and who hold its duties.
+- A player has at most one club and one national side, and a retired player has neither.
+
+**Only tested:**
+- That several holes at once get as many real players as possible, with the highest total rating. This is compared with trying every choice.
+- Who inherits a duty, that a new edition is an exact copy, that the reports are complete, and who may call what.
+- That a transfer or a copy is done whole or not at all through crashes, and that editors can work at the same time. Random seasons are also compared with a plain model.
+
+test/season.py plays a season on two copies of the built server, and slow/full_size.sh does so with 20,000 players and 800 teams. At that size, starting an edition took about 4 s, discarding one 3 s, and every other request under 0.2 s.
