@@ -4,7 +4,9 @@ import sql
 import server/db
 import server/scenarios
 import server/test_db
-import ./helpers { release_edition, set_up_league, with_server }
+import ./helpers {
+  add_player, contents_of, release_edition, set_up_league, start_edition, with_server,
+}
 
 with scenarios, Keys, keys.KeyChecks = helpers.fake_keys()
 
@@ -43,31 +45,124 @@ test "a lineup that breaks a rule can't be saved" {
   })
 }
 
-test "a released edition's rows can't be written, though a draft's can" {
+// A lineup is only whole with all of its slots, so these each write two kinds of row.
+const add_formation: Sql = """
+  with added as (
+    insert into formation select year, team_id, 'Cup', captain, penalties, free_kicks, corners
+    from formation where name = 'Away')
+  insert into slot select year, team_id, 'Cup', number, position, player_id
+  from slot where formation_name = 'Away'
+  """
+
+const replace_slot: Sql = """
+  with removed as (delete from slot where player_id = 2 returning *)
+  insert into slot select year, team_id, formation_name, number, position, 3 from removed
+  """
+
+// Each rule that keeps a released edition as it is, and a write that a draft would accept.
+const release_rules: List<(Str, Sql)> = [
+  (
+    "player_added_to_draft",
+    "insert into player values (2027, 900, 'Ivo', array['striker'], 50, false)",
+  ),
+  ("player_changed_in_draft", "update player set rating = 1 where id = 1"),
+  ("player_removed_from_draft", "delete from player where id = 3"),
+  ("team_added_to_draft", "insert into team (year, name, kind) values (2027, 'United', 'club')"),
+  ("team_changed_in_draft", "update team set name = 'United'"),
+  ("team_removed_from_draft", "delete from team where id = 2"),
+  ("member_added_to_draft", "insert into member values (2027, 3, 'national', 3)"),
+  ("member_changed_in_draft", "update member set team_id = 2 where player_id = 3"),
+  ("member_removed_from_draft", "delete from member where player_id = 3"),
+  ("formation_added_to_draft", add_formation),
+  ("formation_changed_in_draft", "update formation set captain = 2 where team_id = 1"),
+  ("formation_removed_from_draft", "delete from formation where name = 'Away'"),
+  ("slot_added_to_draft", add_formation),
+  ("slot_changed_in_draft", "update slot set player_id = 3 where player_id = 2"),
+  ("slot_removed_from_draft", replace_slot),
+  ("released_edition_is_final", "update edition set released_at = null"),
+  ("released_edition_is_kept", "delete from edition"),
+]
+
+// Turns off every other rule. Each is a few triggers, whose names have the rule's in them.
+fn keep_only(rule: Str) {
+  expect refusal_of("""
+    create procedure keep_only(rule text) language plpgsql as $$
+    declare other record;
+    begin
+      for other in select * from pg_trigger where not tgisinternal and strpos(tgname, rule) = 0 loop
+        execute format('alter table %s disable trigger %I', other.tgrelid::regclass, other.tgname);
+      end loop;
+    end $$
+    """)
+    is none
+  expect refusal_of("call keep_only({rule})") is none
+}
+
+test "a draft accepts each write that a released edition refuses" {
   with_server(() => {
     _ = set_up_league()
-    (statement, rule): (Sql, Str) = each(
-      ("insert into player values (2027, 900, 'Ivo', array['striker'], 50, false)", "player_added"),
-      ("update player set rating = 1 where id = 1", "player_changed"),
-      ("insert into team (year, name, kind) values (2027, 'United', 'club')", "team_added"),
-      ("update team set name = 'United'", "team_changed"),
-      ("delete from team where id = 2", "_removed"),
-      ("insert into member values (2027, 3, 'national', 3)", "member_added"),
-      ("update member set team_id = 2 where player_id = 3", "member_changed"),
-      ("delete from member where player_id = 3", "member_removed"),
-      ("update formation set captain = 2 where team_id = 1", "formation_changed"),
-      ("delete from formation where name = 'Away'", "_removed"),
-      ("update slot set player_id = 3 where player_id = 2", "slot_changed"),
-      ("update edition set released_at = null", "released_edition_is_final"),
-      ("delete from edition", "released_edition_is_kept"),
-    )
+    (_, statement) = each(release_rules)
+    expect refusal_of(statement) is none
+  })
+}
 
-    if each(true, false) {
-      _ = release_edition(2027)
-      why = refusal_of(statement) else "accepted"
-      expect why.contains(rule)
-    } else {
-      expect refusal_of(statement) is none
+test "a released edition's rows can't be written, and each rule refuses that by itself" {
+  with_server(() => {
+    _ = set_up_league()
+    _ = release_edition(2027)
+    released = contents_of(2027)
+    (rule, statement) = each(release_rules)
+    expect refusal_of(statement) is some(why)
+      and release_rules.any(((name, _)) => why.contains(name))
+
+    // A write can break several rules, and then one would hide that another is missing.
+    keep_only(rule)
+    expect refusal_of(statement) is some(reason) and reason.contains(rule)
+    expect contents_of(2027) == released
+  })
+}
+
+// This fails when a migration adds a table, until that has its rules and their cases above.
+test "every table of an edition's rows has its three rules" {
+  with_server(() => {
+    tables = test_db.rows("""
+      select table_name from information_schema.columns
+      where column_name = 'year' and table_name <> 'edition'
+      """)
+
+    expect tables.size * 3 + 2 == release_rules.size
+    for row in tables {
+      name = row[0] else panic("a table has a name")
+      for write in ["added_to", "changed_in", "removed_from"] {
+        expect release_rules.any(((rule, _)) => rule == "{name}_{write}_draft")
+      }
     }
+  })
+}
+
+test "a released edition's rows can't be truncated, or moved to or from a draft" {
+  with_server(() => {
+    _ = set_up_league()
+    _ = add_player(2027, 50, [:striker])
+    _ = (release_edition(2027), start_edition(2028))
+    expect refusal_of("delete from player where year = 2028 and name = 'Rated 50'") is none
+    _ = add_player(2028, 60, [:striker])
+
+    released = contents_of(2027)
+    moves: List<Sql> = [
+      "update player set year = 2028 where name = 'Rated 50'",
+      "update player set year = 2027 where name = 'Rated 60'",
+    ]
+
+    for statement in moves {
+      expect refusal_of(statement) is some(why) and why.contains("player_changed_in_draft")
+    }
+
+    tables: [Literal] = ["edition", "player", "team", "member", "formation", "slot"]
+    for name in tables {
+      expect refusal_of("truncate {Sql.name(name)} cascade") is not none
+    }
+
+    expect contents_of(2027) == released
   })
 }
