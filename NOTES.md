@@ -8,7 +8,7 @@
 - **May next year's edition start before this year's is released?** No, so "last year" never shifts under a report.
 
 ## Rules that must always hold
-1. Every lineup has exactly eleven different players, all from its own squad.
+1. Every lineup has exactly eleven different players, all from its own squad, and exactly one of them is in goal.
 2. Nobody is put in a position that they can't play.
 3. A club transfer leaves national selection alone.
 4. A released edition never changes.

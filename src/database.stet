@@ -165,5 +165,17 @@ pub Migrations is db.Schema {
           or not exists (select 1 from member where member.year = player.year and member.player_id = player.id)
         """,
     ),
+    // One rule has both counts, since each rule on slots slows the copy of an edition.
+    db_rules.always(
+      "lineup_is_full_with_one_goalkeeper",
+      "formation",
+      """
+        (11, 1) = (
+          select count(*), count(*) filter (where slot.position = 'goalkeeper')
+          from slot where slot.year = formation.year
+            and slot.team_id = formation.team_id and slot.formation_name = formation.name)
+        """,
+    ),
+    db_rules.drop("lineup_is_full"),
   ]
 }

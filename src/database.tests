@@ -7,6 +7,7 @@ import server/test_db
 import ./helpers {
   add_player, contents_of, release_edition, set_up_league, start_edition, with_server,
 }
+import ./main
 
 with scenarios, Keys, keys.KeyChecks = helpers.fake_keys()
 
@@ -42,6 +43,48 @@ test "a lineup that breaks a rule can't be saved" {
       why = refusal_of(statement) else "accepted"
       expect why.contains(rule)
     }
+  })
+}
+
+test "a lineup with no goalkeeper, or with two, can't be saved" {
+  with_server(() => {
+    _ = set_up_league()
+    expect refusal_of("update player set positions = array['goalkeeper', 'striker'] where id = 3")
+      is none
+
+    // The reserve could play in either slot, so nothing else is wrong with these.
+    (number, position) = each((0, "striker"), (10, "goalkeeper"))
+    why = refusal_of("""
+      update slot set player_id = 3, position = {position} where team_id = 1 and number = {number}
+      """)
+
+    expect why is some(reason) and reason.contains("lineup_is_full_with_one_goalkeeper")
+    expect refusal_of("update slot set player_id = 3 where team_id = 1 and number = {number}")
+      is none
+  })
+}
+
+test "a database from before the goalkeeper's rule gets it, and keeps its released edition" {
+  inserts: [Sql] = [
+    """
+      do $$ begin
+        insert into edition (year, next_player_id) values (2027, 11);
+        insert into team values (2027, 1, 'Rovers', 'club');
+        insert into player select 2027, id, 'Ivo', array['goalkeeper', 'striker'], 50, false
+          from generate_series(0, 10) id;
+        insert into member select 2027, 1, 'club', id from player;
+        insert into formation values (2027, 1, 'Home', 1, 1, 1, 1);
+        insert into slot select 2027, 1, 'Home', id, positions[least(id + 1, 2)], id from player;
+      end $$
+      """,
+    "update edition set released_at = now()",
+  ]
+
+  // The server runs the later steps when it starts.
+  test_db.run(main.main, Migrations.steps[..29], inserts: inserts, () => {
+    expect start_edition(2028).status() == 201 and contents_of(2028) == contents_of(2027)
+    why = refusal_of("update slot set position = 'striker' where year = 2028") else "accepted"
+    expect why.contains("lineup_is_full_with_one_goalkeeper")
   })
 }
 

@@ -54,6 +54,14 @@ pub fn PlannedDuties.holder(self, duty: Duty) -> Int? {
   }
 }
 
+pub fn Plan.has_one_goalkeeper(self) -> Bool {
+  @slots.count(slot => slot.position == :goalkeeper) == 1
+}
+
+pub fn Formation.has_one_goalkeeper(self) -> Bool {
+  @slots.count(slot => slot.position == :goalkeeper) == 1
+}
+
 pub fn Formation.as_plan(self) -> Plan {
   Duties { captain, penalties, free_kicks, corners } = @duties
   Plan {
@@ -66,6 +74,7 @@ pub fn Formation.fields(self, id: Int) -> Bool { @slots.any(slot => slot.player_
 
 pub spec fn Formation.is_sound(self, squad: Squad) -> Bool {
   @slots.size == 11
+    and @slots.count(slot => slot.position == :goalkeeper) == 1
     and lineup.is_playable(squad, @slots)
     and lineup.needs_its_placeholders(squad, @slots)
     and every duty: Duty {
@@ -75,7 +84,7 @@ pub spec fn Formation.is_sound(self, squad: Squad) -> Bool {
 
 // Fills the plan's holes. Adds any placeholders that it needs to the squad.
 pub fn build(edit squad: Squad, edit next_id: Int, plan: Plan) -> Formation {
-  proved require lineup.ids_are_below(squad, next_id)
+  proved require lineup.ids_are_below(squad, next_id) and plan.has_one_goalkeeper()
   claim lineup.ids_are_below(squad, next_id) and lineup.only_gained_placeholders(old squad, squad)
   claim result.is_sound(squad) and lineup.passes_over_nobody(old squad, plan.slots, result.slots)
   claim every i in 0..11 {

@@ -32,7 +32,7 @@ fn save(draft: Draft, edit tx: Tx, id: Int, name: Name, plan: Plan) -> Formation
 
 // A repair would quietly replace a player who can't have their slot, but an editor should be told.
 fn check_plan(squad: Squad, plan: Plan) {
-  if plan.slots.count(slot => slot.position == :goalkeeper) != 1 {
+  if not plan.has_one_goalkeeper() {
     fail error.new(422, "A lineup has exactly one goalkeeper.", code: "one_goalkeeper")
   }
 

@@ -57,6 +57,7 @@ spec fn has_best_replacements(squad: Squad, before: Formation, after: Formation)
 // Call this after any change to the squad. New placeholders are numbered from `next_id`.
 pub fn Team.repair(edit self, edit next_id: Int) {
   require @squad.all((id, _) => id < next_id)
+  require @formations.all((_, saved) => saved.has_one_goalkeeper())
   claim @is_sound()
   claim @id == old @id and @kind == old @kind
 
@@ -87,14 +88,41 @@ pub fn Team.repair(edit self, edit next_id: Int) {
           and has_best_replacements(old @squad, before, after))
     }
 
-    rebuilt = formation.build(edit @squad, edit next_id, saved.as_plan())
-    prove is_undisturbed(old @squad, saved, rebuilt)
-    prove has_best_replacements(old @squad, saved, rebuilt)
+    spec earlier = @squad
+    rebuilt = rebuild(edit @squad, edit next_id, saved)
+
+    // This formation's new placeholders don't spoil those that were repaired before it.
+    prove every _, done in repaired { done.is_sound(@squad) } by {
+      stays_sound(earlier, @squad, done)
+    }
+
+    proof ignores_placeholders(old @squad, earlier, saved, rebuilt)
     repaired[name] = rebuilt
   }
 
   @formations = repaired
   @drop_idle_placeholders()
+}
+
+fn rebuild(edit squad: Squad, edit next_id: Int, saved: Formation) -> Formation {
+  proved require ids_are_below(squad, next_id) and saved.has_one_goalkeeper()
+  claim ids_are_below(squad, next_id) and only_gained_placeholders(old squad, squad)
+  claim result.is_sound(squad)
+  claim is_undisturbed(old squad, saved, result) and has_best_replacements(old squad, saved, result)
+
+  formation.build(edit squad, edit next_id, saved.as_plan())
+}
+
+// A repair is judged by the real players, whichever placeholders had been added before it.
+proof fn ignores_placeholders(first: Squad, later: Squad, before: Formation, after: Formation) {
+  require only_gained_placeholders(first, later)
+  require is_undisturbed(later, before, after) and has_best_replacements(later, before, after)
+  claim is_undisturbed(first, before, after) and has_best_replacements(first, before, after)
+}
+
+proof fn stays_sound(before: Squad, after: Squad, saved: Formation) {
+  require saved.is_sound(before) and only_gained_placeholders(before, after)
+  claim saved.is_sound(after)
 }
 
 fn Team.drop_idle_placeholders(edit self) {
