@@ -2,7 +2,7 @@
 import json { Json }
 import sql { Row }
 import ./player { Position, Squad, can_play, is_placeholder, is_real }
-import ./reserves { Picks, is_legal, rating_of }
+import ./reserves { Picks, is_legal, outranks }
 
 pub data Slot { position: Position, player_id: Int }
 pub Slot is Row
@@ -56,7 +56,8 @@ pub spec fn can_stay(squad: Squad, plan: [PlannedSlot], at: Int) -> Bool {
     and every earlier in 0..at { plan[earlier].player_id != some(id) }
 }
 
-// Wherever the plan's player was replaced, no reserve who could play there has a higher rating.
+// Wherever the plan's player was replaced, it was by someone who outranks each reserve who could
+// play there.
 pub spec fn passes_over_nobody(squad: Squad, plan: [PlannedSlot], slots: [Slot]) -> Bool {
   slots.size == plan.size and every id, member in squad {
     every i in 0..plan.size {
@@ -64,9 +65,7 @@ pub spec fn passes_over_nobody(squad: Squad, plan: [PlannedSlot], slots: [Slot])
           and member.positions.has(plan[i].position)
           and plan[i].player_id != some(slots[i].player_id)
           and not slots.any(slot => slot.player_id == id) {
-        squad.get(slots[i].player_id) is some(chosen)
-          and not chosen.is_placeholder
-          and chosen.rating >= member.rating
+        is_real(squad, slots[i].player_id) and outranks(squad, slots[i].player_id, id)
       }
     }
   }

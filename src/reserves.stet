@@ -26,6 +26,12 @@ pub spec fn rating_of(squad: Squad, id: Int) -> Int {
   if squad.get(id) is some(member) { member.rating } else { 0 }
 }
 
+// Of two with the same rating, the one who was entered first has the lower id.
+pub spec fn outranks(squad: Squad, id: Int, other: Int) -> Bool {
+  rating_of(squad, id) > rating_of(squad, other)
+    or (rating_of(squad, id) == rating_of(squad, other) and id < other)
+}
+
 pub fn promote(squad: Squad, positions: [Position], edit picks: Picks) {
   proved require is_legal(squad, positions, picks)
   claim is_legal(squad, positions, picks)
@@ -39,14 +45,14 @@ pub fn promote(squad: Squad, positions: [Position], edit picks: Picks) {
     }
   }
 
-  // Any hole that a reserve who's left out could have filled went to someone at least as good.
+  // Any hole that a reserve who's left out could have filled went to someone who outranks them.
   claim every id, _ in squad {
     every i in 0..picks.size {
       if is_real(squad, id)
           and not picks.has(some(id))
           and (old picks)[i] is none
           and can_play(squad, id, positions[i]) {
-        picks[i] is some(chosen) and rating_of(squad, chosen) >= rating_of(squad, id)
+        picks[i] is some(chosen) and outranks(squad, chosen, id)
       }
     }
   }
@@ -66,9 +72,7 @@ pub fn promote(squad: Squad, positions: [Position], edit picks: Picks) {
     invariant every done in 0..rank {
       picks.has(some(ranked[done])) or every i in 0..picks.size {
         if (old picks)[i] is none and can_play(squad, ranked[done], positions[i]) {
-          settled[i]
-            and picks[i] is some(chosen)
-            and rating_of(squad, chosen) >= rating_of(squad, ranked[done])
+          settled[i] and picks[i] is some(chosen) and outranks(squad, chosen, ranked[done])
         }
       }
     }
@@ -79,7 +83,7 @@ pub fn promote(squad: Squad, positions: [Position], edit picks: Picks) {
   }
 }
 
-// The ids of the real players. Of two with the same rating, the one who was entered first wins.
+// The ids of the real players.
 fn best_first(squad: Squad) -> List<Int> {
   claim every id in result { is_real(squad, id) }
   claim every id, _ in squad {
@@ -87,7 +91,7 @@ fn best_first(squad: Squad) -> List<Int> {
   }
 
   claim every i in 0..result.size {
-    every j in i..result.size { rating_of(squad, result[i]) >= rating_of(squad, result[j]) }
+    every j in i..result.size { not outranks(squad, result[j], result[i]) }
   }
 
   squad.keys().filter(id => is_real(squad, id)).sorted_by(id => (-squad[id].rating, id))

@@ -38,7 +38,8 @@ spec fn is_undisturbed(squad: Squad, before: Formation, after: Formation) -> Boo
     }
 }
 
-// Wherever a starter was replaced, no reserve who could play there has a higher rating.
+// Wherever a starter was replaced, each reserve who could play there has a lower rating than the
+// replacement, or has the same and was entered later.
 spec fn has_best_replacements(squad: Squad, before: Formation, after: Formation) -> Bool {
   every id, member in squad {
     every i in 0..11 {
@@ -48,7 +49,8 @@ spec fn has_best_replacements(squad: Squad, before: Formation, after: Formation)
           and not after.fields(id) {
         squad.get(after.slots[i].player_id) is some(chosen)
           and not chosen.is_placeholder
-          and chosen.rating >= member.rating
+          and (chosen.rating > member.rating
+            or (chosen.rating == member.rating and after.slots[i].player_id < id))
       }
     }
   }

@@ -44,3 +44,12 @@ test "whoever comes and goes, a second repair changes nothing" (steps: List<Step
     expect again == club
   }
 }
+
+test "of two equal reserves, the one who was entered first is promoted, whoever signed first" {
+  var next_id = 100
+  var club = team_with([], edit next_id)
+  for id in each([12, 13], [13, 12]) { club.squad[id] = real(50, [:goalkeeper]) }
+  _ = club.squad.swap_remove(1)
+  club.repair(edit next_id)
+  expect club.formations.all((_, saved) => saved.slots[0].player_id == 12)
+}
