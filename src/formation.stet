@@ -3,6 +3,7 @@ import json { Json }
 import sql { Row }
 import ./lineup { PlannedSlot, Slot }
 import ./player { Squad, is_placeholder, is_real }
+import ./reserves { outranks }
 
 pub const lineup_size = 11
 
@@ -72,11 +73,38 @@ pub fn Formation.as_plan(self) -> Plan {
 
 pub fn Formation.fields(self, id: Int) -> Bool { @slots.any(slot => slot.player_id == id) }
 
+// Any starter may inherit the captaincy, but only an outfielder may inherit a kick.
+spec fn may_inherit(slot: Slot, duty: Duty) -> Bool {
+  duty == :captain or slot.position != :goalkeeper
+}
+
+// The heir may inherit the duty. Of the real starters who may, if there are any, they're the best.
+pub spec fn is_heir(squad: Squad, slots: [Slot], duty: Duty, heir: Int) -> Bool {
+  (any slot in slots { slot.player_id == heir and may_inherit(slot, duty) })
+    and every slot in slots {
+      if may_inherit(slot, duty) and is_real(squad, slot.player_id) and slot.player_id != heir {
+        is_real(squad, heir) and outranks(squad, heir, slot.player_id)
+      }
+    }
+}
+
+// No placeholder is captain beside a real starter, or takes a kick beside a real outfielder.
+pub spec fn Formation.trusts_real_players(self, squad: Squad) -> Bool {
+  every duty: Duty {
+    every slot in @slots {
+      if may_inherit(slot, duty) and is_real(squad, slot.player_id) {
+        is_real(squad, @duties.holder(duty))
+      }
+    }
+  }
+}
+
 pub spec fn Formation.is_sound(self, squad: Squad) -> Bool {
   @slots.size == 11
     and @slots.count(slot => slot.position == :goalkeeper) == 1
     and lineup.is_playable(squad, @slots)
     and lineup.needs_its_placeholders(squad, @slots)
+    and @trusts_real_players(squad)
     and every duty: Duty {
       any slot in @slots { slot.player_id == @duties.holder(duty) }
     }
@@ -94,10 +122,12 @@ pub fn build(edit squad: Squad, edit next_id: Int, plan: Plan) -> Formation {
       }
   }
 
-  // A real player who is still in the lineup keeps their duties.
+  // A real player who is still in the lineup keeps their duties, and any other duty is passed on.
   claim every duty: Duty {
     if plan.duties.holder(duty) is some(id) and is_real(squad, id) and result.fields(id) {
       result.duties.holder(duty) == id
+    } else {
+      is_heir(squad, result.slots, duty, result.duties.holder(duty))
     }
   }
 
@@ -114,10 +144,13 @@ pub fn build(edit squad: Squad, edit next_id: Int, plan: Plan) -> Formation {
 
 // A placeholder has no right to keep a duty, so it hands it to the first real player who suits it.
 fn appoint(squad: Squad, slots: [Slot], duty: Duty, planned: Int?) -> Int {
-  proved require not slots.is_empty() and lineup.is_playable(squad, slots)
+  proved require lineup.is_playable(squad, slots)
+  proved require any slot in slots { slot.position != :goalkeeper }
   claim any slot in slots { slot.player_id == result }
   claim if planned is some(id) and is_real(squad, id) and slots.any(slot => slot.player_id == id) {
     result == id
+  } else {
+    is_heir(squad, slots, duty, result)
   }
 
   if planned is some(id) and is_real(squad, id) and slots.any(slot => slot.player_id == id) {

@@ -31,3 +31,10 @@ test "with no real outfielder, a placeholder takes the kicks" {
   expect duties_of(squad_of([real(10, [:goalkeeper])]), PlannedDuties {})
     == Duties { captain: 1, penalties: 100, free_kicks: 100, corners: 100 }
 }
+
+test "of equal starters, the one who was entered first inherits, wherever they play" {
+  (first, second): (player.Position, player.Position) =
+    each((:striker, :left_back), (:left_back, :striker))
+  expect duties_of(squad_of([real(50, [first]), real(50, [second])]), PlannedDuties {})
+    == Duties { captain: 1, penalties: 1, free_kicks: 1, corners: 1 }
+}

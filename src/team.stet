@@ -56,6 +56,14 @@ spec fn has_best_replacements(squad: Squad, before: Formation, after: Formation)
   }
 }
 
+// Each duty that a placeholder had, or someone who has left the lineup, has gone to its heir.
+spec fn has_best_heirs(squad: Squad, before: Formation, after: Formation) -> Bool {
+  every duty: Duty {
+    (is_real(squad, before.duties.holder(duty)) and after.fields(before.duties.holder(duty)))
+      or formation.is_heir(squad, after.slots, duty, after.duties.holder(duty))
+  }
+}
+
 // Call this after any change to the squad. New placeholders are numbered from `next_id`.
 pub fn Team.repair(edit self, edit next_id: Int) {
   require @squad.all((id, _) => id < next_id)
@@ -77,6 +85,7 @@ pub fn Team.repair(edit self, edit next_id: Int) {
     @formations.get(name) is some(after)
       and is_undisturbed(old @squad, before, after)
       and has_best_replacements(old @squad, before, after)
+      and has_best_heirs(old @squad, before, after)
   }
 
   var repaired = Map<Text, Formation>()
@@ -87,7 +96,8 @@ pub fn Team.repair(edit self, edit next_id: Int) {
       _rest.has(done)
         or (repaired.get(done) is some(after)
           and is_undisturbed(old @squad, before, after)
-          and has_best_replacements(old @squad, before, after))
+          and has_best_replacements(old @squad, before, after)
+          and has_best_heirs(old @squad, before, after))
     }
 
     spec earlier = @squad
@@ -111,6 +121,7 @@ fn rebuild(edit squad: Squad, edit next_id: Int, saved: Formation) -> Formation 
   claim ids_are_below(squad, next_id) and only_gained_placeholders(old squad, squad)
   claim result.is_sound(squad)
   claim is_undisturbed(old squad, saved, result) and has_best_replacements(old squad, saved, result)
+  claim has_best_heirs(old squad, saved, result)
 
   formation.build(edit squad, edit next_id, saved.as_plan())
 }
@@ -119,7 +130,9 @@ fn rebuild(edit squad: Squad, edit next_id: Int, saved: Formation) -> Formation 
 proof fn ignores_placeholders(first: Squad, later: Squad, before: Formation, after: Formation) {
   require only_gained_placeholders(first, later)
   require is_undisturbed(later, before, after) and has_best_replacements(later, before, after)
+  require has_best_heirs(later, before, after)
   claim is_undisturbed(first, before, after) and has_best_replacements(first, before, after)
+  claim has_best_heirs(first, before, after)
 }
 
 proof fn stays_sound(before: Squad, after: Squad, saved: Formation) {
