@@ -115,12 +115,8 @@ pub fn build(edit squad: Squad, edit next_id: Int, plan: Plan) -> Formation {
   proved require lineup.ids_are_below(squad, next_id) and plan.has_one_goalkeeper()
   claim lineup.ids_are_below(squad, next_id) and lineup.only_gained_placeholders(old squad, squad)
   claim result.is_sound(squad) and lineup.passes_over_nobody(old squad, plan.slots, result.slots)
-  claim every i in 0..11 {
-    result.slots[i].position == plan.slots[i].position
-      and if lineup.can_stay(old squad, plan.slots, i) {
-        plan.slots[i].player_id == some(result.slots[i].player_id)
-      }
-  }
+  claim every i in 0..11 { result.slots[i].position == plan.slots[i].position }
+  claim lineup.follows_the_plan(old squad, plan.slots, result.slots)
 
   // A real player who is still in the lineup keeps their duties, and any other duty is passed on.
   claim every duty: Duty {

@@ -47,13 +47,16 @@ pub spec fn ids_are_below(squad: Squad, next_id: Int) -> Bool {
   every id, _ in squad { id < next_id }
 }
 
-// The plan names a real member of the squad for this slot and no earlier one, who can play there.
-pub spec fn can_stay(squad: Squad, plan: [PlannedSlot], at: Int) -> Bool {
-  0 <= at < plan.size
-    and plan[at].player_id is some(id)
-    and is_real(squad, id)
-    and can_play(squad, id, plan[at].position)
-    and every earlier in 0..at { plan[earlier].player_id != some(id) }
+// Whoever the plan names has the first slot that it names them for, if they can play there. The one
+// exception is a placeholder who has made way for a real player.
+pub spec fn follows_the_plan(squad: Squad, plan: [PlannedSlot], slots: [Slot]) -> Bool {
+  slots.size == plan.size and every i in 0..plan.size {
+    if plan[i].player_id is some(id)
+        and can_play(squad, id, plan[i].position)
+        and (every earlier in 0..i { plan[earlier].player_id != some(id) }) {
+      slots[i].player_id == id or (is_placeholder(squad, id) and is_real(squad, slots[i].player_id))
+    }
+  }
 }
 
 // Wherever the plan's player was replaced, it was by someone who outranks each reserve who could
@@ -78,10 +81,7 @@ pub fn fill(edit squad: Squad, edit next_id: Int, plan: [PlannedSlot]) -> List<S
   claim result.size == plan.size
     and every i in 0..plan.size { result[i].position == plan[i].position }
   claim is_playable(squad, result) and needs_its_placeholders(squad, result)
-  claim every i in 0..plan.size {
-    if can_stay(old squad, plan, i) { plan[i].player_id == some(result[i].player_id) }
-  }
-
+  claim follows_the_plan(old squad, plan, result)
   claim passes_over_nobody(old squad, plan, result)
 
   positions = plan.map(slot => slot.position)

@@ -21,14 +21,16 @@ pub spec fn Team.is_sound(self) -> Bool {
   every _, saved in @formations { saved.is_sound(@squad) }
 }
 
-// The shape is the same, and each real player who can stay has kept their slot and their duties.
+// The shape is the same. Each starter who can stay has kept their slot, unless they're a
+// placeholder and a real player has it. Each real player who still starts has kept their duties.
 spec fn is_undisturbed(squad: Squad, before: Formation, after: Formation) -> Bool {
   (every i in 0..11 {
     after.slots[i].position == before.slots[i].position
-      and if is_real(squad, before.slots[i].player_id)
-          and player.can_play(squad, before.slots[i].player_id, before.slots[i].position)
+      and if player.can_play(squad, before.slots[i].player_id, before.slots[i].position)
           and (every j in 0..i { before.slots[j].player_id != before.slots[i].player_id }) {
             after.slots[i].player_id == before.slots[i].player_id
+              or (not is_real(squad, before.slots[i].player_id)
+                and is_real(squad, after.slots[i].player_id))
           }
   })
     and every duty: Duty {
@@ -81,6 +83,7 @@ pub fn Team.repair(edit self, edit next_id: Int) {
     }
   }
 
+  claim every name, _ in @formations { (old @formations).has(name) }
   claim every name, before in old @formations {
     @formations.get(name) is some(after)
       and is_undisturbed(old @squad, before, after)
