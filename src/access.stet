@@ -178,3 +178,31 @@ Slots is tables.Shared {
 
 pub fn slots(year: Int) -> sql.Rows<Slots> { Slots.rows().where("year = {year}").read_only() }
 pub fn Draft.slots(self) -> Writable<Slots> { Slots.rows().restrict_to("year = {@year}") }
+
+// ## One team's rows
+// A statement that's given these can't reach another team, whatever its own conditions say.
+
+pub check TeamDraft { pub year: Int, pub team_id: Int }
+
+pub fn Draft.team(self, team_id: Int) -> TeamDraft { TeamDraft { year: @year, team_id } }
+
+pub fn TeamDraft.members(self) -> Writable<Members> {
+  Members.rows().restrict_to("year = {@year} and team_id = {@team_id}")
+}
+
+pub fn TeamDraft.formations(self) -> Writable<Formations> {
+  Formations.rows().restrict_to("year = {@year} and team_id = {@team_id}")
+}
+
+pub fn TeamDraft.slots(self) -> Writable<Slots> {
+  Slots.rows().restrict_to("year = {@year} and team_id = {@team_id}")
+}
+
+// Deleting a player takes them out of every squad, so this leaves out any that another team has.
+pub fn TeamDraft.placeholders(self) -> Writable<Players> {
+  Players.rows().restrict_to("""
+    year = {@year} and is_placeholder and not exists (
+      select 1 from {members(@year)} other
+      where other.player_id = player.id and other.team_id <> {@team_id})
+    """)
+}

@@ -15,9 +15,16 @@ import ./editions
 import ./formations
 import ./moves
 import ./players
+import ./roster
 import ./since_last_year
 import ./teams
 import ./unfinished
+
+// Apart from the copy of an edition, `update_team` is the only way to a squad's or a lineup's rows.
+claim never uses access.Draft.team except [roster.update_team]
+claim never uses access.Draft.members except [roster.copy_from]
+claim never uses access.Draft.formations except [roster.copy_from]
+claim never uses access.Draft.slots except [roster.copy_from]
 
 fn add_routes(edit router: http.Router<Text>) {
   accounts.add_routes(edit router)

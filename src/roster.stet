@@ -2,7 +2,8 @@
 import error
 import sql { Row }
 import server/db { Tx }
-import ./access { Draft }
+import server/tables
+import ./access { Draft, Players, TeamDraft, Writable }
 import ./formation { Duties, Formation }
 import ./lineup { Slot }
 import ./player { Player }
@@ -11,15 +12,15 @@ import ./team { Kind, Team }
 // Returns the new player's id.
 pub fn add_player(edit tx: Tx, draft: Draft, new: Player) -> Int {
   id = access.next_player_id(edit tx, draft.year)
-  insert_player(edit tx, draft, id, new)
+  insert_player(edit tx, draft.players(), draft.year, id, new)
   access.set_next_player_id(edit tx, draft, id + 1)
   id
 }
 
-fn insert_player(edit tx: Tx, draft: Draft, id: Int, new: Player) {
+fn insert_player(edit tx: Tx, players: Writable<Players>, year: Int, id: Int, new: Player) {
   tx.execute("""
-    insert into {draft.players()} (year, id, name, positions, rating, is_placeholder)
-    values ({draft.year}, {id}, {new.name}, {new.positions}::text[], {new.rating}, {new.is_placeholder})
+    insert into {players} (year, id, name, positions, rating, is_placeholder)
+    values ({year}, {id}, {new.name}, {new.positions}::text[], {new.rating}, {new.is_placeholder})
     """)
 }
 
@@ -53,7 +54,7 @@ pub fn set_retired(edit tx: Tx, draft: Draft, id: Int, retired: Bool) {
 // The id of the player's club or national side.
 pub fn team_of(edit tx: Tx, draft: Draft, player_id: Int, kind: Kind) -> Int? {
   tx.one<Int>(
-    "select team_id from {draft.members()} where player_id = {player_id} and kind = {kind}"
+    "select team_id from {access.members(draft.year)} where player_id = {player_id} and kind = {kind}"
   )
 }
 
@@ -108,6 +109,10 @@ pub fn update_team(
   id: Int,
   change: fn(edit Team, edit Int) fails error.Error,
 ) -> (Team, Team) {
+  // Besides the counter of ids, it can write only this team's rows, in this edition.
+  claim before save_team(_, rows, _, _) { rows.team_id == id and rows.year == draft.year }
+  claim never uses db.Db.write except [save_team, access.set_next_player_id]
+
   before = error.found(load_team(edit tx, draft.year, id))
   first_id = access.next_player_id(edit tx, draft.year)
   if before.squad.any((member_id, _) => member_id >= first_id) { panic("the next id is taken") }
@@ -116,52 +121,59 @@ pub fn update_team(
   change(edit after, edit next_id)
   after.repair(edit next_id)
 
-  save_team(edit tx, draft, before, after)
+  save_team(edit tx, draft.team(id), before, after)
   if next_id != first_id { access.set_next_player_id(edit tx, draft, next_id) }
   (before, after)
 }
 
-// Writes only what differs, and only this team's rows.
-fn save_team(edit tx: Tx, draft: Draft, before: Team, after: Team) {
+// Writes only what differs.
+fn save_team(edit tx: Tx, rows: TeamDraft, before: Team, after: Team) {
   proved require after.is_sound()
+  claim never uses tables.Shared.rows except [
+    TeamDraft.members,
+    TeamDraft.formations,
+    TeamDraft.slots,
+    TeamDraft.placeholders,
+  ]
 
   for name, saved in before.formations {
     if after.formations.get(name) == some(saved) { continue }
-    tx.must_change("delete from {draft.formations()} where team_id = {after.id} and name = {name}")
+    tx.must_change("delete from {rows.formations()} where name = {name}")
   }
 
   for id, member in before.squad {
     if after.squad.has(id) { continue }
-    tx.must_change("delete from {draft.members()} where team_id = {after.id} and player_id = {id}")
+    tx.must_change("delete from {rows.members()} where player_id = {id}")
     if member.is_placeholder {
-      tx.must_change("delete from {draft.players()} where id = {id}")
+      tx.must_change("delete from {rows.placeholders()} where id = {id}")
     }
   }
 
   for id, member in after.squad {
     if before.squad.has(id) { continue }
-    if member.is_placeholder { insert_player(edit tx, draft, id, member) }
+    if member.is_placeholder {
+      insert_player(edit tx, rows.placeholders(), rows.year, id, member)
+    }
+
     tx.execute("""
-      insert into {draft.members()} (year, team_id, kind, player_id)
-      values ({draft.year}, {after.id}, {after.kind}, {id})
+      insert into {rows.members()} (year, team_id, kind, player_id)
+      values ({rows.year}, {rows.team_id}, {after.kind}, {id})
       """)
   }
 
   for name, saved in after.formations {
-    if before.formations.get(name) != some(saved) {
-      insert_formation(edit tx, draft, after.id, name, saved)
-    }
+    if before.formations.get(name) != some(saved) { insert_formation(edit tx, rows, name, saved) }
   }
 }
 
-fn insert_formation(edit tx: Tx, draft: Draft, team_id: Int, name: Str, saved: Formation) {
-  year = draft.year
-  tx.insert(draft.formations(), FormationRow { year, team_id, name, duties: saved.duties })
-  rows = List.filled_by(saved.slots.size, number => {
+fn insert_formation(edit tx: Tx, rows: TeamDraft, name: Str, saved: Formation) {
+  (year, team_id) = (rows.year, rows.team_id)
+  tx.insert(rows.formations(), FormationRow { year, team_id, name, duties: saved.duties })
+  slots = List.filled_by(saved.slots.size, number => {
     SlotRow { year, team_id, formation_name: name, number, slot: saved.slots[number] }
   })
 
-  _ = tx.insert_all(draft.slots(), rows)
+  _ = tx.insert_all(rows.slots(), slots)
 }
 
 // Fills an empty draft with an exact copy of another edition, ids included.
