@@ -28,27 +28,37 @@ pub Repairs is row_ids.Searchable { skip teams }
 
 data Destination is Json { team_id: Int }
 
-fn transfer(draft: Draft, edit tx: Tx, id: Int, to: Destination) -> Repairs {
-  // It changes only teams that the database says are clubs.
-  claim before roster.update_team(_, _, changed, _) {
-    roster.team_of(kind: :club) returned some(changed)
-      or roster.kind_of(team_id: changed) returned some(:club)
-  }
+// The database has said that this team is of this kind.
+spec fn was_found_as(team_id: Int, kind: Kind) -> Bool {
+  roster.team_of(_, _, _, kind) returned some(team_id)
+    or roster.kind_of(_, _, team_id) returned some(kind)
+}
 
+fn transfer(draft: Draft, edit tx: Tx, id: Int, to: Destination) -> Repairs {
+  claim before roster.update_team(_, _, changed, _) { was_found_as(changed, :club) }
   claim never uses db.Db.write except [roster.update_team]
 
   move(edit tx, draft, id, :club, to.team_id)
 }
 
 fn leave_club(draft: Draft, edit tx: Tx, id: Int) -> Repairs {
+  claim before roster.update_team(_, _, changed, _) { was_found_as(changed, :club) }
+  claim never uses db.Db.write except [roster.update_team]
+
   move(edit tx, draft, id, :club, none)
 }
 
 fn call_up(draft: Draft, edit tx: Tx, id: Int, to: Destination) -> Repairs {
+  claim before roster.update_team(_, _, changed, _) { was_found_as(changed, :national) }
+  claim never uses db.Db.write except [roster.update_team]
+
   move(edit tx, draft, id, :national, to.team_id)
 }
 
 fn leave_national_side(draft: Draft, edit tx: Tx, id: Int) -> Repairs {
+  claim before roster.update_team(_, _, changed, _) { was_found_as(changed, :national) }
+  claim never uses db.Db.write except [roster.update_team]
+
   move(edit tx, draft, id, :national, none)
 }
 
