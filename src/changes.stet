@@ -1,6 +1,7 @@
 // How one version of a team differs from another: after an edit, or since last year.
 import json { Json }
 import ./formation { Duty, Formation }
+import ./lineup { Slot }
 import ./player { Position }
 import ./team { Kind, Team }
 
@@ -35,7 +36,60 @@ pub data TeamChange {
 
 pub TeamChange is Json
 
+// The list has everyone who's in the one squad and not the other, and nobody else.
+spec fn lists_the_difference(listed: [Who], one: Team, other: Team) -> Bool {
+  (every id, _ in one.squad {
+    other.squad.has(id) or any each in listed { each.id == id }
+  }) and every each in listed { one.squad.has(each.id) and not other.squad.has(each.id) }
+}
+
+spec fn slot_of(of: Team, name: Str, number: Int) -> Slot? {
+  (try of.formations.get(name)).slots.get(number)
+}
+
+spec fn holder_of(of: Team, name: Str, duty: Duty) -> Int? {
+  (try of.formations.get(name)).duties.holder(duty)
+}
+
+spec fn shows(shown: Starter?, slot: Slot?) -> Bool {
+  shown?.position == slot?.position and shown?.player.id == slot?.player_id
+}
+
+// It lists just the slots and the duties that differ, each as it was and as it is.
+spec fn FormationChange.is_exact(self, before: Team, after: Team) -> Bool {
+  (@status == :added) == (not before.formations.has(@name))
+    and (@status == :removed) == (not after.formations.has(@name))
+    and (every number in 0..11 {
+      slot_of(before, @name, number) == slot_of(after, @name, number)
+        or any each in @slots { each.slot == number }
+    })
+    and (every each in @slots {
+      slot_of(before, @name, each.slot) != slot_of(after, @name, each.slot)
+        and shows(each.before, slot_of(before, @name, each.slot))
+        and shows(each.after, slot_of(after, @name, each.slot))
+    })
+    and (every duty: Duty {
+      holder_of(before, @name, duty) == holder_of(after, @name, duty)
+        or any each in @duties { each.duty == duty }
+    })
+    and every each in @duties {
+      each.before?.id != each.after?.id
+        and each.before?.id == holder_of(before, @name, each.duty)
+        and each.after?.id == holder_of(after, @name, each.duty)
+    }
+}
+
 pub fn between(before: Team, after: Team) -> TeamChange {
+  claim result.name == after.name and (result.previous_name else after.name) == before.name
+  claim lists_the_difference(result.joined, after, before)
+  claim lists_the_difference(result.left, before, after)
+  claim every name: Text {
+    (before.formations.get(name) != after.formations.get(name))
+      == any each in result.formations { each.name == name }
+  }
+
+  claim every each in result.formations { each.is_exact(before, after) }
+
   dropped = before.formations.keys().filter(name => not after.formations.has(name))
   TeamChange {
     id: after.id,
@@ -72,6 +126,9 @@ fn only_in(one: Team, other: Team) -> List<Who> {
 
 // Players are compared by id, so renaming one changes no formation.
 fn formation_change(before: Team, after: Team, name: Str) -> FormationChange? {
+  claim (result is none) == (before.formations.get(name) == after.formations.get(name))
+  claim if result is some(change) { change.name == name and change.is_exact(before, after) }
+
   was: read Formation? = before.formations.get(name)
   now: read Formation? = after.formations.get(name)
   if was == now { return none }
@@ -86,7 +143,12 @@ fn formation_change(before: Team, after: Team, name: Str) -> FormationChange? {
     })
   }
 
-  for duty in Duty.all {
+  for at, duty in Duty.all {
+    invariant every done in Duty.all[..at] {
+      holder_of(before, name, done) == holder_of(after, name, done)
+        or any each in duties { each.duty == done }
+    }
+
     (from, to) = (holder(before, name, duty), holder(after, name, duty))
     if from?.id != to?.id { duties.push(DutyChange { duty, before: from, after: to }) }
   }
