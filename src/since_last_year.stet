@@ -43,6 +43,15 @@ fn list_players(edition: Viewed, edit tx: Tx, paging: owned.Wanted<500>) -> Page
 }
 
 fn differences(before: Profile?, after: Profile) -> List<Difference> {
+  // Any change to a player has a name here, even in a field that's added to Profile later.
+  claim if before is some(was)
+      and was.id == after.id
+      and was.is_placeholder == after.is_placeholder {
+    result.is_empty() == (was == after)
+  }
+
+  claim result.has(:added) == (before is none)
+
   was = before else return [:added]
   Difference.all.filter(difference => match difference {
     :added => false

@@ -48,6 +48,16 @@ fn list(edition: Viewed, edit tx: Tx, paging: owned.Wanted<50>) -> Page<Entry> {
 }
 
 fn entry_for(listed: Team) -> Entry {
+  // It has all of the team's placeholders and no real player, each with just the formations that
+  // use it.
+  claim every id, member in listed.squad {
+    member.is_placeholder == any each in result.placeholders { each.id == id }
+  }
+
+  claim every each in result.placeholders {
+    every name, saved in listed.formations { each.formations.has(name) == saved.fields(each.id) }
+  }
+
   placeholders = listed.squad.filter_map((id, member) => {
     if not member.is_placeholder { return none }
     formations = listed.formations.keys().filter(name => listed.formations[name].fields(id))
