@@ -29,6 +29,20 @@ pub const four_four_two: List<Position> = [
   :striker,
 ]
 
+pub const four_two_three_one: List<Position> = [
+  :right_back,
+  :center_back,
+  :center_back,
+  :left_back,
+  :defensive_midfield,
+  :defensive_midfield,
+  :right_wing,
+  :attacking_midfield,
+  :left_wing,
+  :striker,
+  :goalkeeper,  // The goalkeeper's slot doesn't have to be the first.
+]
+
 // A 4-4-2 that names nobody.
 pub fn open_plan() -> Plan {
   Plan { slots: four_four_two.map(position => PlannedSlot { position }) }

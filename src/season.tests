@@ -2,92 +2,240 @@
 // calls none of the server's code.
 import json { Json }
 import keys
-import server/scenarios
+import server/scenarios { Reply }
+import ./formation { Duty }
 import ./helpers {
-  add_player, add_team, contents_of, lead, release_edition, save_formation, select, start_edition,
-  transfer_to, with_server,
+  add_player, add_team, contents_of, lead, release_edition, select, start_edition, transfer_to,
+  with_server,
 }
 import ./player { Position }
-import ./samples { open_plan }
+import ./samples { four_four_two, four_two_three_one }
+import ./sheets { Lineup, Place, Sheet, expect_repaired, sheets_of }
+import ./team { Kind }
 
 with scenarios, Keys, keys.KeyChecks = helpers.fake_keys()
 
-data Member { id: Int, positions: List<Position>, rating: Int, is_placeholder: Bool }
-data Place { position: Position, player_id: Int }
-data Lineup { slots: List<Place>, duties: Map<Text, Int> }
-data Sheet is Json { squad: List<Member>, formations: Map<Text, Lineup> }
+// Chooses a player or a team from those there have been, so it may be one that's gone.
+type Pick = Int where 0 <= it <= 11
 
-// Players are 1 to 5. Teams 1 and 2 are clubs, and 3 is a national side.
-type Someone = Int where 1 <= it <= 5
-type Club = Int where 1 <= it <= 2
-type Skill = keeper | forward | both
+// A season's players share three positions, so that they compete. This has a bit for each.
+type Skill = Int where 1 <= it <= 7
+
+// With so few there are ties, and the lowest is below a placeholder's rating.
+table Grade | rating: Int {
+  poor      | 30
+  fair      | 60
+  good      | 70
+  great     | 80
+}
+
+type Occasion = home | away
+type Shape = flat | staggered
 
 type Step =
-  | transfer(Someone, Club)
-  | call_up(Someone)
-  | drop(Someone)
-  | retire(Someone)
-  | retrain(Someone, Skill)
+  | transfer(Pick, Pick)
+  | leave_club(Pick)
+  | call_up(Pick, Pick)
+  | drop(Pick)
+  | retire(Pick)
+  | come_back(Pick)
+  | add_player(Skill, Grade)
+  | retrain(Pick, Skill)
+  | regrade(Pick, Grade)
+  | rename_player(Pick)
+  | add_team(Kind)
+  | rename_team(Pick)
+  | disband(Pick)
+  | save_formation(Pick, Occasion, Shape, Pick, Duty)
+  | remove_formation(Pick, Occasion)
 
-data Person { club: Int?, is_selected: Bool, is_retired: Bool = false }
+data Person {
+  id: Int,
+  name: Text,
+  positions: List<Position>,
+  rating: Int,
+  is_placeholder: Bool = false,
+  is_retired: Bool = false,
+  club_id: Int? = none,
+  national_side_id: Int? = none,
+}
 
-fn positions_for(skill: Skill) -> List<Position> {
-  match skill {
-    :keeper => [:goalkeeper]
-    :forward => [:striker]
-    :both => [:goalkeeper, :striker]
+// `plans` has each formation as it was last seen, or as it has been asked for since.
+data Side {
+  id: Int,
+  name: Text,
+  kind: Kind,
+  plans: Map<Text, Lineup> = Map(),
+  is_gone: Bool = false,
+}
+
+data Season { year: Int, favored: [Position; 3], people: List<Person> = [], sides: List<Side> = [] }
+
+fn Season.positions_for(self, skill: Skill) -> List<Position> {
+  Position.all.filter(position => {
+    [0, 1, 2].any(bit => @favored[bit] == position and ((skill >> bit) & 1) == 1)
+  })
+}
+
+fn Season.person(self, pick: Pick) -> edit Person { @people[pick % @people.size] }
+fn Season.side(self, pick: Pick) -> edit Side { @sides[pick % @sides.size] }
+fn Season.player_path(self, pick: Pick) -> Text { "/editions/{@year}/players/{@person(pick).id}" }
+fn Season.team_path(self, pick: Pick) -> Text { "/editions/{@year}/teams/{@side(pick).id}" }
+
+fn Person.is_in(self, side: Side) -> Bool {
+  @club_id == some(side.id) or @national_side_id == some(side.id)
+}
+
+fn Season.join(edit self, who: Pick, kind: Kind, pick: Pick) {
+  choices = @sides.filter(side => side.kind == kind)
+  (to, year) = (choices[pick % choices.size], @year)
+  edit person = @person(who)
+  reply = match kind {
+    :club => transfer_to(year, person.id, to.id)
+    :national => select(year, person.id, to.id)
   }
+
+  expect reply.status() == if to.is_gone { 422 } else if person.is_retired { 409 } else { 200 }
+  if to.is_gone or person.is_retired { return }
+  if kind == :club { person.club_id = to.id } else { person.national_side_id = to.id }
 }
 
-fn sheets(year: Int) -> List<Sheet> {
-  List.filled_by(3, at => json.decode<Sheet>(helpers.sheet(year, at + 1).body))
+// The editor names one player, if they're in the squad and fit the shape, and gives them a duty.
+fn Season.plan(self, side: Side, shape: Shape, who: Pick, duty: Duty) -> Lineup {
+  positions = if shape == :flat { four_four_two } else { four_two_three_one }
+  var plan = Lineup {
+    slots: positions.map(position => Place { position, player_id: none }),
+    duties: Map(),
+  }
+
+  person = @person(who)
+  if person.is_in(side) and positions.find_last_where(it => person.positions.has(it)) is some(at) {
+    plan.slots[at].player_id = person.id
+    plan.duties[duty.name] = person.id
+  }
+
+  plan
 }
 
-fn play(step: Step, edit people: Map<Int, Person>) {
-  path = "/editions/2028/players"
+fn Season.amend(self, who: Pick, body: Str) {
+  expect lead().patch(@player_path(who), body).status() == 200
+}
+
+// Takes the step on the server and in the model.
+fn Season.play(edit self, step: Step) {
   match step {
-    :transfer(id, club) => {
-      expect transfer_to(2028, id, club).status() == if people[id].is_retired { 409 } else { 200 }
-      if not people[id].is_retired { people[id].club = club }
+    :transfer(who, to) => @join(who, :club, to)
+    :call_up(who, to) => @join(who, :national, to)
+    :leave_club(who) => {
+      expect lead().delete("{@player_path(who)}/club").status() == 200
+      @person(who).club_id = none
     }
-    :call_up(id) => {
-      expect select(2028, id, 3).status() == if people[id].is_retired { 409 } else { 200 }
-      people[id].is_selected = not people[id].is_retired
+    :drop(who) => {
+      expect lead().delete("{@player_path(who)}/national-side").status() == 200
+      @person(who).national_side_id = none
     }
-    :drop(id) => {
-      expect lead().delete("{path}/{id}/national-side").status() == 200
-      people[id].is_selected = false
+    :retire(who) => {
+      expect lead().put("{@player_path(who)}/retirement", "").status() == 200
+      edit person = @person(who)
+      person = Person { ..person, is_retired: true, club_id: none, national_side_id: none }
     }
-    :retire(id) => {
-      expect lead().put("{path}/{id}/retirement", "").status() == 200
-      people[id] = Person { club: none, is_selected: false, is_retired: true }
+    :come_back(who) => {
+      expect lead().delete("{@player_path(who)}/retirement").status() == 204
+      @person(who).is_retired = false
     }
-    :retrain(id, skill) => {
-      body = json.object().put("positions", positions_for(skill)).finish()
-      expect lead().patch("{path}/{id}", body).status() == 200
+    :add_player(skill, grade) => {
+      (positions, rating) = (@positions_for(skill), grade.rating)
+      id = add_player(@year, rating, positions)
+      @people.push(Person { id, name: "Rated {rating}", positions, rating })
     }
-  }
-}
-
-fn expect_repaired(before: Lineup, after: Lineup, squad: [Member]) {
-  starters = after.slots.map(place => place.player_id)
-  expect starters.size == 11 and Set.of(starters).size == 11
-  expect after.duties.size == 4 and after.duties.all((_, id) => starters.has(id))
-
-  for at, place in after.slots {
-    starter =
-      squad.first_where(member => member.id == place.player_id) else panic("not in the squad")
-    expect place.position == before.slots[at].position and starter.positions.has(place.position)
-    able =
-      squad.filter(member => not member.is_placeholder and member.positions.has(place.position))
-    if able.any(member => member.id == before.slots[at].player_id) {
-      expect starter.id == before.slots[at].player_id
-    } else {
-      for reserve in able.filter(member => not starters.has(member.id)) {
-        expect not starter.is_placeholder and starter.rating >= reserve.rating
+    :retrain(who, skill) => {
+      positions = @positions_for(skill)
+      @amend(who, json.object().put("positions", positions).finish())
+      @person(who).positions = positions
+    }
+    :regrade(who, grade) => {
+      @amend(who, json.object().put("rating", grade.rating).finish())
+      @person(who).rating = grade.rating
+    }
+    :rename_player(who) => {
+      @amend(who, json.object().put("name", "Ivo").finish())
+      @person(who).name = "Ivo"
+    }
+    :add_team(kind) =>
+      @sides.push(Side { id: add_team(@year, "Rovers", kind), name: "Rovers", kind })
+    :rename_team(pick) => {
+      reply = lead().patch(@team_path(pick), `{"name":"United"}`)
+      expect reply.status() == if @side(pick).is_gone { 404 } else { 204 }
+      @side(pick).name = "United"
+    }
+    :disband(pick) => {
+      expect lead().delete(@team_path(pick)).status() == if @side(pick).is_gone { 404 } else { 204 }
+      @side(pick).is_gone = true
+      id = @side(pick).id
+      for edit person in @people {
+        if person.club_id == some(id) { person.club_id = none }
+        if person.national_side_id == some(id) { person.national_side_id = none }
       }
     }
+    :save_formation(pick, occasion, shape, who, duty) => {
+      plan = @plan(@side(pick), shape, who, duty)
+      reply = lead().put("{@team_path(pick)}/formations/{occasion}", json.encode(plan))
+      expect reply.status() == if @side(pick).is_gone { 404 } else { 200 }
+      @side(pick).plans[occasion.name] = plan
+    }
+    :remove_formation(pick, occasion) => {
+      was_saved = @side(pick).plans.swap_remove(occasion.name) is not none
+      reply = lead().delete("{@team_path(pick)}/formations/{occasion}")
+      expect reply.status() == if was_saved and not @side(pick).is_gone { 204 } else { 404 }
+    }
   }
+}
+
+// Compares each team with the model, and keeps its formations for the next step.
+fn Season.expect_teams(edit self, teams: Map<Int, Sheet>) {
+  expect teams.keys() == @sides.filter(side => not side.is_gone).map(side => side.id)
+  for edit side in @sides {
+    now = teams.get(side.id) else continue
+    expect now.name == side.name and now.kind == side.kind
+    expect now.squad
+        .filter(member => not member.is_placeholder)
+        .map(member => (member.id, member.name, member.positions, member.rating))
+      == @people
+        .filter(person => person.is_in(side))
+        .map(person => (person.id, person.name, person.positions, person.rating))
+
+    expect now.squad.all(member => {
+      not member.is_placeholder or now.formations.any((_, saved) => saved.has(member.id))
+    })
+
+    expect now.formations.keys() == side.plans.keys().sorted()
+    for name, saved in now.formations { expect_repaired(side.plans[name], saved, now) }
+    side.plans = now.formations
+  }
+}
+
+// There are two clubs and two national sides. All six players are in the first of each.
+fn set_up(favored: [Position; 3], skills: [Skill; 6]) -> Season {
+  var season = Season { year: 2027, favored }
+  _ = start_edition(2027)
+  for kind in [Kind.club, :club, :national, :national] { season.play(:add_team(kind)) }
+  for who, grade in [Grade.fair, :great, :fair, :poor, :good, :great] {
+    season.play(:add_player(skills[who], grade))
+    season.play(:transfer(who, 0))
+    season.play(:call_up(who, 0))
+  }
+
+  season.play(:save_formation(0, :away, :staggered, 3, :corners))
+  for pick in 0..3 {
+    season.play(:save_formation(pick, :home, :flat, 0, :penalties))
+  }
+
+  season.expect_teams(sheets_of(2027))
+  season
+}
+
+fn outline(team: Sheet) -> (Text, Map<Text, Lineup>, List<Int>) {
+  (team.name, team.formations, team.squad.map(member => member.id))
 }
 
 fn listed_ids(path: Str) -> List<Int> {
@@ -95,57 +243,77 @@ fn listed_ids(path: Str) -> List<Int> {
   List.filled_by(reply.int_at("items.size"), at => reply.int_at("items.{at}.id"))
 }
 
-test "every rule holds after each step of a season" (skills: [Skill; 5], steps: [Step; 8]) {
-  set_time_limit(5m)
-  with_server(() => {
-    _ = start_edition(2027)
-    _ = [
-      add_team(2027, "Rovers", :club),
-      add_team(2027, "City", :club),
-      add_team(2027, "Valdoria", :national),
-    ]
-    var people = Map<Int, Person>()
-    for at, skill in skills {
-      id = add_player(2027, [60, 80, 60, 30, 70][at], positions_for(skill))
-      _ = (transfer_to(2027, id, 1), select(2027, id, 3))
-      people[id] = Person { club: 1, is_selected: true }
-    }
+fn play_season(favored: [Position; 3], skills: [Skill; 6], steps: [Step]) {
+  var season = set_up(favored, skills)
+  expect release_edition(2027).status() == 200 and start_edition(2028).status() == 201
+  season.year = 2028
+  (released, last_year) = (contents_of(2027), sheets_of(2027))
+  var before = sheets_of(2028)
+  expect before == last_year
 
-    for (id, name) in [(1, "Home"), (1, "Away"), (2, "Home"), (3, "Home")] {
-      expect save_formation(2027, id, name, open_plan()).status() == 200
-    }
-
-    expect release_edition(2027).status() == 200 and start_edition(2028).status() == 201
-    (released, last_year) = (contents_of(2027), sheets(2027))
-    var before = sheets(2028)
-    for step in steps {
-      play(step, edit people)
-      after = sheets(2028)
-      if step is :transfer(_, _) { expect after[2] == before[2] }
-      for at, now in after {
-        belongs = people.keys().filter(id => if at == 2 {
-          people[id].is_selected
-        } else {
-          people[id].club == some(at + 1)
-        })
-
-        expect now.squad.filter(member => not member.is_placeholder).map(member => member.id)
-          == belongs
-        expect now.formations.keys() == before[at].formations.keys()
-        for name, saved in now.formations {
-          expect_repaired(before[at].formations[name], saved, now.squad)
-        }
+  for step in steps {
+    season.play(step)
+    after = sheets_of(2028)
+    season.expect_teams(after)
+    for id, was in before {
+      is_left_alone = match step {
+        :transfer(_, _) | :leave_club(_) => was.kind == :national
+        :call_up(_, _) | :drop(_) => was.kind == :club
+        else => false
       }
 
-      before = after
+      if is_left_alone { expect after[id] == was }
     }
 
-    differing = [1, 2, 3].filter(id => {
-      (was, now) = (last_year[id - 1], before[id - 1])
-      was.formations != now.formations or was.squad.map(m => m.id) != now.squad.map(m => m.id)
-    })
+    before = after
+  }
 
-    expect listed_ids("/editions/2028/changes/teams") == differing
-    expect contents_of(2027) == released
+  differing = season.sides.map(side => side.id).filter(id => {
+    last_year.get(id).map(was => outline(was)) != before.get(id).map(now => outline(now))
   })
+
+  expect listed_ids("/editions/2028/changes/teams") == differing
+  expect contents_of(2027) == released
+}
+
+test "every rule holds after each step of a season" (
+  favored: [Position; 3],
+  skills: [Skill; 6],
+  steps: [Step; 14],
+) {
+  set_time_limit(5m)
+  with_server(() => play_season(favored, skills, steps))
+}
+
+// A quick run draws only a few seasons, so this one has every kind of step.
+test "every rule holds in a season that has a little of everything" {
+  set_time_limit(5m)
+  with_server(
+    () => play_season(
+      [:goalkeeper, :striker, :left_wing],
+      [2, 3, 2, 6, 1, 2],
+      [
+        :transfer(1, 1),
+        :retire(5),
+        :call_up(0, 1),
+        :save_formation(3, :home, :staggered, 0, :free_kicks),
+        :retrain(4, 4),
+        :regrade(2, :great),
+        :rename_player(3),
+        :add_player(1, :poor),
+        :transfer(6, 0),
+        :save_formation(0, :home, :staggered, 6, :captain),
+        :leave_club(0),
+        :drop(4),
+        :transfer(5, 0),
+        :come_back(5),
+        :add_team(:club),
+        :rename_team(2),
+        :remove_formation(0, :away),
+        :disband(1),
+        :transfer(2, 1),
+        :disband(2),
+      ],
+    )
+  )
 }
