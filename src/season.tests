@@ -9,6 +9,7 @@ import ./helpers {
   with_server,
 }
 import ./player { Position }
+import ./reports { Person, PlayerChange, TeamChange, Unfinished, all_pages }
 import ./samples { four_four_two, four_two_three_one }
 import ./sheets { Lineup, Place, Sheet, expect_repaired, sheets_of }
 import ./team { Kind }
@@ -40,6 +41,7 @@ type Step =
   | retire(Pick)
   | come_back(Pick)
   | add_player(Skill, Grade)
+  | sign_an_eleven(Pick)  // Otherwise no team would ever be free of placeholders.
   | retrain(Pick, Skill)
   | regrade(Pick, Grade)
   | rename_player(Pick)
@@ -48,17 +50,6 @@ type Step =
   | disband(Pick)
   | save_formation(Pick, Occasion, Shape, Pick, Duty)
   | remove_formation(Pick, Occasion)
-
-data Person {
-  id: Int,
-  name: Text,
-  positions: List<Position>,
-  rating: Int,
-  is_placeholder: Bool = false,
-  is_retired: Bool = false,
-  club_id: Int? = none,
-  national_side_id: Int? = none,
-}
 
 // `plans` has each formation as it was last seen, or as it has been asked for since.
 data Side {
@@ -77,7 +68,7 @@ fn Season.positions_for(self, skill: Skill) -> List<Position> {
   })
 }
 
-fn Season.person(self, pick: Pick) -> edit Person { @people[pick % @people.size] }
+fn Season.person(self, pick: Size) -> edit Person { @people[pick % @people.size] }
 fn Season.side(self, pick: Pick) -> edit Side { @sides[pick % @sides.size] }
 fn Season.player_path(self, pick: Pick) -> Text { "/editions/{@year}/players/{@person(pick).id}" }
 fn Season.team_path(self, pick: Pick) -> Text { "/editions/{@year}/teams/{@side(pick).id}" }
@@ -86,7 +77,12 @@ fn Person.is_in(self, side: Side) -> Bool {
   @club_id == some(side.id) or @national_side_id == some(side.id)
 }
 
-fn Season.join(edit self, who: Pick, kind: Kind, pick: Pick) {
+fn Season.add_person(edit self, positions: [Position], grade: Grade) {
+  id = add_player(@year, grade.rating, positions)
+  @people.push(Person { id, name: "Rated {grade.rating}", positions, rating: grade.rating })
+}
+
+fn Season.join(edit self, who: Size, kind: Kind, pick: Pick) {
   choices = @sides.filter(side => side.kind == kind)
   (to, year) = (choices[pick % choices.size], @year)
   edit person = @person(who)
@@ -143,10 +139,10 @@ fn Season.play(edit self, step: Step) {
       expect lead().delete("{@player_path(who)}/retirement").status() == 204
       @person(who).is_retired = false
     }
-    :add_player(skill, grade) => {
-      (positions, rating) = (@positions_for(skill), grade.rating)
-      id = add_player(@year, rating, positions)
-      @people.push(Person { id, name: "Rated {rating}", positions, rating })
+    :add_player(skill, grade) => @add_person(@positions_for(skill), grade)
+    :sign_an_eleven(to) => for position in four_four_two {
+      @add_person([position], :fair)
+      @join(@people.size - 1, :club, to)
     }
     :retrain(who, skill) => {
       positions = @positions_for(skill)
@@ -230,24 +226,30 @@ fn set_up(favored: [Position; 3], skills: [Skill; 6]) -> Season {
     season.play(:save_formation(pick, :home, :flat, 0, :penalties))
   }
 
-  season.expect_teams(sheets_of(2027))
+  teams = sheets_of(2027)
+  season.expect_teams(teams)
+  season.expect_reports(teams, [], Map())
   season
 }
 
-fn outline(team: Sheet) -> (Text, Map<Text, Lineup>, List<Int>) {
-  (team.name, team.formations, team.squad.map(member => member.id))
-}
-
-fn listed_ids(path: Str) -> List<Int> {
-  reply = lead().get(path)
-  List.filled_by(reply.int_at("items.size"), at => reply.int_at("items.{at}.id"))
+fn Season.expect_reports(
+  self,
+  teams: Map<Int, Sheet>,
+  people_before: [Person],
+  teams_before: Map<Int, Sheet>,
+) {
+  path = "/editions/{@year}"
+  expect all_pages<PlayerChange>("{path}/changes/players")
+    == reports.player_changes(people_before, @people)
+  expect all_pages<TeamChange>("{path}/changes/teams") == reports.team_changes(teams_before, teams)
+  expect all_pages<Unfinished>("{path}/placeholders") == reports.unfinished_teams(teams)
 }
 
 fn play_season(favored: [Position; 3], skills: [Skill; 6], steps: [Step]) {
   var season = set_up(favored, skills)
   expect release_edition(2027).status() == 200 and start_edition(2028).status() == 201
   season.year = 2028
-  (released, last_year) = (contents_of(2027), sheets_of(2027))
+  (released, last_year, people_last_year) = (contents_of(2027), sheets_of(2027), copy season.people)
   var before = sheets_of(2028)
   expect before == last_year
 
@@ -255,6 +257,7 @@ fn play_season(favored: [Position; 3], skills: [Skill; 6], steps: [Step]) {
     season.play(step)
     after = sheets_of(2028)
     season.expect_teams(after)
+    season.expect_reports(after, people_last_year, last_year)
     for id, was in before {
       is_left_alone = match step {
         :transfer(_, _) | :leave_club(_) => was.kind == :national
@@ -268,11 +271,6 @@ fn play_season(favored: [Position; 3], skills: [Skill; 6], steps: [Step]) {
     before = after
   }
 
-  differing = season.sides.map(side => side.id).filter(id => {
-    last_year.get(id).map(was => outline(was)) != before.get(id).map(now => outline(now))
-  })
-
-  expect listed_ids("/editions/2028/changes/teams") == differing
   expect contents_of(2027) == released
 }
 
@@ -303,6 +301,8 @@ test "every rule holds in a season that has a little of everything" {
         :add_player(1, :poor),
         :transfer(6, 0),
         :save_formation(0, :home, :staggered, 6, :captain),
+        :sign_an_eleven(1),
+        :retire(7),
         :leave_club(0),
         :drop(4),
         :transfer(5, 0),
