@@ -1,4 +1,5 @@
-import server/scenarios { anonymous }
+import sim
+import server/scenarios { Reply, anonymous }
 import ./helpers {
   add_editor, contents_of, lead, release_edition, set_up_league, start_edition, transfer_to,
   with_server,
@@ -29,6 +30,42 @@ test "whatever fails, a transfer is done whole or not at all" {
     was_saved = retry.int_at("teams.size") == 0
     expect after == if was_saved { contents_of(2027) } else { before }
     if reply.end is :status(200) { expect was_saved }
+  })
+}
+
+// A discarded draft's ids are used again, so a first try with no faults shows just what "whole" is.
+fn expect_whole_or_nothing(faults: [sim.FaultKind], request: fn() -> Reply) {
+  _ = set_up_league()
+  _ = (release_edition(2027), start_edition(2028))
+  before = contents_of(2028)
+  expect request().int_at("teams.size") == 2
+  whole = contents_of(2028)
+  expect lead().delete("/editions/2028").status() == 204 and start_edition(2028).status() == 201
+
+  reply = simulate(only: faults, () => request())
+  after = contents_of(2028)
+  expect after == whole or (after == before and reply.end is not :status(200))
+  expect request().status() == 200 and contents_of(2028) == whole
+}
+
+// Player 1 is the star, who starts for both a club and a national side.
+fn retire_star() -> Reply { lead().put("/editions/2028/players/1/retirement", "") }
+
+test "whatever fails, a retirement is done whole or not at all" {
+  set_time_limit(5m)
+  with_server(() => expect_whole_or_nothing(sim.FaultKind.all, () => retire_star()))
+}
+
+// With every kind of fault there are too many to try, but there are few enough crashes.
+test "wherever the server crashes, an edit of two teams is done whole or not at all" {
+  set_time_limit(5m)
+  with_server(() => {
+    edit_number = each(0..3)
+    expect_whole_or_nothing([:crash], () => match edit_number {
+      0 => retire_star()
+      1 => transfer_to(2028, 1, 2)
+      else => lead().patch("/editions/2028/players/1", `{"positions":["goalkeeper"]}`)
+    })
   })
 }
 
