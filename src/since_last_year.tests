@@ -58,8 +58,12 @@ type Edit =
   | sign_reserve
   | drop_reserve
   | swap_strikers
+  | new_position
   | new_captain
+  | new_penalty_taker
+  | new_free_kick_taker
   | new_corner_taker
+  | add_formation
   | drop_formation
   | disband
 
@@ -87,15 +91,37 @@ test "each kind of change to a team is enough to report it, and only it" {
         _ = save_formation(2028, league.rovers, "Home", plan)
         ("formations.0.slots.0.after.player.name", "Rated 80")
       }
+      :new_position => {
+        positions = `{"positions":["left_wing","striker"]}`
+        expect lead().patch("/editions/2028/players/{league.partner}", positions).body
+          == `{"teams":[]}`
+        plan.slots[10].position = :left_wing
+        _ = save_formation(2028, league.rovers, "Home", plan)
+        ("formations.0.slots.0.after.position", "left_wing")
+      }
       :new_captain => {
         plan.duties.captain = league.partner
         _ = save_formation(2028, league.rovers, "Home", plan)
         ("formations.0.duties.0.duty", "captain")
       }
+      :new_penalty_taker => {
+        plan.duties.penalties = league.partner
+        _ = save_formation(2028, league.rovers, "Home", plan)
+        ("formations.0.duties.0.duty", "penalties")
+      }
+      :new_free_kick_taker => {
+        plan.duties.free_kicks = league.partner
+        _ = save_formation(2028, league.rovers, "Home", plan)
+        ("formations.0.duties.0.duty", "free_kicks")
+      }
       :new_corner_taker => {
         plan.duties.corners = league.partner
         _ = save_formation(2028, league.rovers, "Home", plan)
         ("formations.0.duties.0.duty", "corners")
+      }
+      :add_formation => {
+        _ = save_formation(2028, league.rovers, "Cup", plan)
+        ("formations.0.status", "added")
       }
       :drop_formation => {
         _ = lead().delete("{path}/formations/Away")
