@@ -12,6 +12,8 @@ import ./roster
 import ./unfinished
 
 pub fn add_routes(edit router: http.Router<Text>) {
+  claim before http.Router.adds(_, route, _) { route.entry is :staff or not route.writes }
+
   router.read("GET /editions", list)
   router.query("GET /editions/:year", show)
   router.change("POST /editions/:year/release", release)

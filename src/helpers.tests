@@ -12,7 +12,7 @@ import ./player { Position }
 import ./samples { open_plan }
 import ./team { Kind }
 
-const admin_token: Str = "the admin's token for tests"
+pub const admin_token: Str = "the admin's token for tests"
 
 // The test database accepts any client, so its password is empty.
 pub fn fake_keys() -> FakeKeys {

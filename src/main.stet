@@ -27,6 +27,10 @@ claim never uses access.Draft.formations except [roster.copy_from]
 claim never uses access.Draft.slots except [roster.copy_from]
 
 fn add_routes(edit router: http.Router<Text>) {
+  claim before http.Router.adds(_, route, _) {
+    route.entry is :credential | :staff or route.text == "GET /healthz"
+  }
+
   accounts.add_routes(edit router)
   editions.add_routes(edit router)
   players.add_routes(edit router)

@@ -1,5 +1,6 @@
 import sim
 import server/scenarios { Reply, anonymous }
+import server/test_db
 import ./helpers {
   add_editor, contents_of, lead, release_edition, set_up_league, start_edition, transfer_to,
   with_server,
@@ -99,5 +100,28 @@ test "a stranger can read nothing, and an editor can't do a lead's work" {
     expect anonymous().put("/editions/2027/players/1/retirement", "").status() == 401
     expect ann.put("/editions/2027/players/1/retirement", "").status() == 200
     expect ann.post("/accounts", `{"name":"bo","role":"lead"}`).status() == 403
+  })
+}
+
+test "a token is in no later reply, no row and no line of the log" {
+  with_server(() => {
+    since = scenarios.checkpoint()
+    id = lead().post("/accounts", `{"name":"ann","role":"editor"}`).int_at("id")
+    client = lead().with_header("idempotency-key", "k")
+    token = client.post("/accounts/{id}/token", "").text_at("token")
+    ann = anonymous().with_header("authorization", "Bearer {token}")
+    stranger = anonymous().with_header("authorization", "Bearer {token}x")
+    replies = [
+      ann.get("/editions"),
+      ann.post("/accounts/1/token", ""),
+      stranger.get("/editions"),
+      client.post("/accounts/{id}/token", ""),
+    ]
+
+    expect replies.map(reply => reply.status()) == [200, 403, 401, 201]
+    for secret in [token, helpers.admin_token] {
+      expect not replies.any(reply => reply.contains(secret)) and not since.was_logged(secret)
+      expect not test_db.read_rows().any(row => row.value.contains(secret))
+    }
   })
 }
