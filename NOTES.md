@@ -22,11 +22,12 @@
 - A signing or a new rating displaces no real starter. To pick a lineup afresh, save the formation with no players named.
 - A real player who can play a placeholder's position takes its slot as soon as they're a reserve, even if an editor named the placeholder.
 - A placeholder has one position and a rating of 40, and belongs to one team, whose formations share it. It can't be edited, moved or retired, and is deleted when no lineup uses it.
-- A vacant captaincy goes to the best-rated real starter, and a vacant kick to the best-rated real outfielder. A placeholder has a duty only if there's no such player. An editor may give the goalkeeper a kick.
+- A vacant captaincy goes to the best-rated real starter, and a vacant kick to the best-rated real outfielder, with ties to the first entered. A placeholder has a duty only if there's no such player. An editor may give the goalkeeper a kick.
 - An editor's formation is refused if it names someone twice, out of position or from another squad, or gives a duty to someone who's named in no slot.
 - A player has no nationality, so any national side may call them up. A move takes them out of their last team of that kind.
 - A new team has no formation. Real players are never deleted: a retired one stays in later editions, marked as retired, and a disbanded team's stay without that team.
 - Players and teams keep their ids from year to year. A discarded draft's player ids are used again.
 - There's one draft at a time, and its year is later than the last edition's, though not always the next.
 - The reports compare two editions, so an edit that was undone isn't in them. The first edition is compared with an empty one. Slots are numbered from 0, and placeholders appear only in the teams' report.
+- `ADMIN_TOKEN` goes on working if the admin's account is given another token. To end it, change the setting.
 - A name has 1 to 100 characters, and a formation's has no slash. A squad has at most 200 real players, and a team at most 50 formations.

@@ -56,20 +56,33 @@ Editors and leads can read `GET /editions` and `GET /editions/:year`, and use th
 A rating is 1 to 99. The positions are those in the example, `defensive_midfield` and `attacking_midfield`. The duties are `captain`, `penalties`, `free_kicks` and `corners`.
 
 ## What's proved, and what isn't
-**Proved,** of a team as it's held in memory. Reading its rows and writing them back are only tested.
-- Whenever a team is saved, each lineup has eleven different players from its squad, each able to play their position, and the captain and the duty takers are among them. No placeholder plays where a real reserve could.
-- A repair passes over no reserve for a replacement with a lower rating.
-- A repair keeps each formation's shape, each real starter who can stay, and the duties of the real players who are in the lineup. It adds, removes and changes no real player, and leaves no placeholder that isn't in a lineup.
-- A transfer saves only teams that the database said were clubs. That saving a club touches no national side's rows is only tested.
+**Proved,** of a team as it's held in memory. That its rows are read and written back faithfully is only tested.
+- Whenever a team is saved, each lineup has eleven different players from its squad, each able to play their position and exactly one in goal, and the captain and the duty takers are among them. No placeholder plays where a real reserve could, is captain beside a real starter, or takes a kick beside a real outfielder.
+- A repair leaves out no reserve who could have had a hole and has a higher rating than the replacement, or has the same and was entered first.
+- A vacant captaincy goes to the best-rated real starter, and a vacant kick to the best-rated real outfielder, with ties to the first entered. The goalkeeper never inherits a kick.
+- A repair keeps the same formations in the same shapes, each starter who can stay, and the duties of the real players who are in the lineup. A placeholder gives up its slot only to a real player. A repair adds, removes and changes no real player, and leaves no placeholder that isn't in a lineup.
 
-**Checked by the database at every commit,** whichever program writes:
+**Proved,** of what the routes call. A proof can't see what a SQL statement does.
+- Joining or leaving a club saves only teams that the database said were clubs, and a national side's moves save only national sides. Those two lookups are only tested.
+- Saving a team writes only through tables that are narrowed to that team and year, apart from the counter of player ids. That the four narrowing conditions in src/access.stet are right is only tested.
+- Every route but `GET /healthz` needs a sign-in. Those that manage accounts, or start, release or discard an edition, need a lead's. Finding a token's account and role is only tested.
+
+**Proved,** of an entry in a report. Finding the teams and players to list is SQL, and is only tested, as are the names that an entry shows and the entries of teams that were added or removed.
+- The comparison of two versions of a team lists a new name, and just the players, formations, slots and duties that differ, each slot and duty as it was and as it is.
+- A player who differs from last year in any way has something in `what`. That it's the right word is only tested.
+- A team on the placeholder list shows all of its placeholders, each with just the formations that use it.
+
+**Checked on every repair,** which fails the request if it's false: the lineups that it starts from have eleven slots and one goalkeeper, and the next player id is free.
+
+**Checked by the database at every commit,** whichever program writes, unless that turns the rules off:
 - Nothing of a released edition is added, changed or deleted.
-- Each lineup has eleven different players from its squad, who can play there and who hold its duties.
+- Each lineup has eleven different players from its squad, who can play there and who hold its duties, and exactly one is in goal.
 - A player has at most one club and one national side, and a retired player has neither.
 
 **Only tested:**
 - That several holes at once get as many real players as possible, with the highest total rating. This is compared with trying every choice.
-- Who inherits a duty, that a new edition is an exact copy, that the reports are complete, and who may call what.
-- That a transfer or a copy is done whole or not at all through crashes, and that editors can work at the same time. Random seasons are also compared with a plain model.
+- That a valid edit is accepted, a new edition is an exact copy, and the reports are complete. Random seasons with every kind of edit are compared with a plain model, and so are the three reports, in full, after each step.
+- That a transfer, a retirement, a change of positions or a copy is done whole or not at all. The first three are tried with a crash at each point. Other faults, such as lost replies, are sampled for a transfer, a retirement and a copy.
+- That editors can work at the same time, and that a token is in no row, no line of the log and no reply but its first.
 
 test/season.py plays a season on two copies of the built server, and slow/full_size.sh does so with 20,000 players and 800 teams. At that size, starting an edition took about 4 s, discarding one 3 s, and every other request under 0.2 s.
