@@ -85,4 +85,4 @@ A rating is 1 to 99. The positions are those in the example, `defensive_midfield
 - That a transfer, a retirement, a change of positions or a copy is done whole or not at all. The first three are tried with a crash at each point. Other faults, such as lost replies, are sampled for a transfer, a retirement and a copy.
 - That editors can work at the same time, and that a token is in no row, no line of the log and no reply but its first.
 
-test/season.py plays a season on two copies of the built server, and slow/full_size.sh does so with 20,000 players and 800 teams. At that size, starting an edition took about 4 s, discarding one 3 s, and every other request under 0.2 s.
+test/season.py plays a season on two copies of the built server, and slow/full_size.sh does so with 20,000 players and 800 teams. At that size, starting an edition took about 4 s, discarding one 3 s, and every other request under 0.2 s. On a slower machine, those were 10 s, 8 s and under 1 s.
