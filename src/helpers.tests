@@ -5,6 +5,7 @@ import keys { FakeKeys }
 import server/db { Schema }
 import server/scenarios { Reply, TestClient, as_user }
 import server/test_db
+import ./access { Role }
 import ./database
 import ./formation { Plan }
 import ./main
@@ -27,8 +28,10 @@ fn with_token(name: Str, token: Str) -> TestClient {
 
 pub fn lead() -> TestClient { with_token("lead", admin_token) }
 
-pub fn add_editor(name: Str) -> TestClient {
-  body = json.object().text("name", name).text("role", "editor").finish()
+pub fn add_editor(name: Str) -> TestClient { add_account(name, :editor) }
+
+pub fn add_account(name: Str, role: Role) -> TestClient {
+  body = json.object().put("name", name).put("role", role).finish()
   id = lead().post("/accounts", body).int_at("id")
   with_token(name, lead().post("/accounts/{id}/token", "").text_at("token"))
 }
