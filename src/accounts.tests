@@ -1,7 +1,8 @@
 import keys
 import tasks
 import server/scenarios { Reply }
-import ./helpers { lead, with_server }
+import server/test_db
+import ./helpers { contents_of, lead, set_up_league, with_server }
 
 with scenarios, Keys, keys.KeyChecks = helpers.fake_keys()
 
@@ -19,5 +20,61 @@ test "a lead whose token is replaced can't get another with a request that's und
   with_server(() => {
     bo = helpers.add_account("bo", :lead).with_slow_body(500ms)
     expect replace_token_during(() => bo.post("/accounts/2/token", `{}`)).status() == 401
+  })
+}
+
+// This asks the server for its routes, so it covers any that are added later.
+test "no route lets a token write once it has been replaced" {
+  with_server(() => {
+    _ = set_up_league()
+    _ = helpers.add_account("bo", :lead)
+    before = contents_of(2027)
+    writes = scenarios.served_routes().filter(((method, _)) => method != "GET")
+    expect not writes.is_empty()
+
+    let_in = writes.filter(((method, pattern)) => {
+      token = lead().post("/accounts/2/token", "").text_at("token")
+      bo = helpers.with_token("bo", token).with_slow_body(500ms)
+      path = pattern.replace(":year", "2027").replace(":id", "2").replace(":name", "Home")
+      replace_token_during(() => bo.call(method, path, `{}`)).status() != 401
+    })
+
+    expect let_in == [] and contents_of(2027) == before
+  })
+}
+
+// Holds the draft's lock, as a long edit would.
+fn keep_draft_busy(year: Int, time: Duration) {
+  until = Clock.monotonic() + time
+  with db.Pool = db.new_pool(), db.Db = test_db.of_scene() {
+    db.transaction(tx => {
+      while Clock.monotonic() < until { _ = access.lock_draft(edit tx, year) }
+    })
+  }
+}
+
+fn all_editions() -> (Text, List<Text>) { (lead().get("/editions").body, contents_of(2027)) }
+
+test "a write that's waiting its turn isn't saved after its token has been replaced" {
+  with_server(() => {
+    _ = set_up_league()
+    bo = helpers.add_account("bo", :lead)
+    (method, path) =
+      each(("PUT", "/players/1/retirement"), ("POST", "/release?allow_unfinished=true"))
+    (_, status, when_replaced) = tasks.all(
+      () => keep_draft_busy(2027, 1s),
+      () => {
+        scenarios.wait(200ms)
+        bo.call(method, "/editions/2027{path}", "").status()
+      },
+      () => {
+        scenarios.wait(400ms)
+        expect lead().post("/accounts/2/token", "").status() == 201
+        all_editions()
+      },
+    )
+
+    expect all_editions() == when_replaced
+    expect status == 200  // It came first, so the new token waited for it.
   })
 }
