@@ -66,6 +66,7 @@ A rating is 1 to 99. The positions are those in the example, `defensive_midfield
 - Joining or leaving a club saves only teams that the database said were clubs, and a national side's moves save only national sides. Those two lookups are only tested.
 - Saving a team writes only through tables that are narrowed to that team and year, apart from the counter of player ids. That the four narrowing conditions in src/access.stet are right is only tested.
 - Every route but `GET /healthz` needs a sign-in. Those that manage accounts, or start, release or discard an edition, need a lead's. Finding a token's account and role is only tested.
+- A route saves nothing until the same transaction has checked its token again. That this check refuses a replaced token, and holds off a replacement until the commit, is only tested.
 
 **Proved,** of an entry in a report. Finding the teams and players to list is SQL, and is only tested, as are the names that an entry shows and the entries of teams that were added or removed.
 - The comparison of two versions of a team lists a new name, and just the players, formations, slots and duties that differ, each slot and duty as it was and as it is.

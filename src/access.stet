@@ -19,28 +19,58 @@ pub type Role = editor | lead
 pub Role is Json
 pub Role is Row
 
-// A release lead, who also manages the accounts.
-pub type Lead = Staff<Text>
+// The account that signed in, and the hash of its token, unless that's the admin's.
+pub type Login { account_id: Int, token_hash: [u8; 32]? }
 
 // The first migration adds this account, which is a lead.
-const admin_id: Str = "1"
+const admin_id = 1
 
 data TokenOwner is Row { id: Int, role: Role }
 
 // The admin's token is a setting. Every other is stored, as its hash.
-pub fn sign_in(request: http.SignInRequest, admin_token: keys.Key) -> auth.SignIn<Text> {
+pub fn sign_in(request: http.SignInRequest, admin_token: keys.Key) -> auth.SignIn<Login> {
   proof = auth.verify_key("ADMIN_TOKEN", request.bearer(), admin_token) catch e {
     return auth.key_unavailable(e)
   }
 
   if proof is not none {
-    return auth.by_proof_lookup(proof, _ => :found(copy admin_id, Int(Role.lead)))
+    admin = Login { account_id: admin_id, token_hash: none }
+    return auth.by_proof_lookup_with_id(proof, _ => :found(admin, Int(Role.lead)), account_of)
   }
 
-  auth.by_hash(request.bearer(), hash => {
-    owner = Accounts.whole().find_by_token<TokenOwner>("token_hash", hash) else return :unknown
-    :found("{owner.id}", Int(owner.role))
-  })
+  auth.by_hash_with_id(request.bearer(), find_login, account_of)
+}
+
+fn find_login(take hash: [u8; 32]) -> auth.LookupResult<Login> {
+  owner = Accounts.whole().find_by_token<TokenOwner>("token_hash", hash) else return :unknown
+  :found(Login { account_id: owner.id, token_hash: hash }, Int(owner.role))
+}
+
+fn account_of(login: Login) -> Text { "{login.account_id}" }
+
+// A token can be replaced after it has signed a request in. So each write checks it again, and
+// locks its account until the commit. Shared locks could overlap forever, and keep a new token
+// waiting.
+pub fn hold_token(edit tx: Tx, caller: SignedIn<Login>) {
+  hash = caller.id.token_hash else return
+  held = tx.one<Int>("""
+    select id from {Accounts.writable(caller.owner())} where token_hash = {hash} for no key update
+    """)
+
+  if held is none {
+    fail error.new(401, "This token has been replaced.", code: "token_replaced")
+  }
+}
+
+// The right to make a change as a release lead, who also manages the accounts.
+pub check Lead { staff: Staff<Login> }
+
+pub Lead is verbs.Caller<Login> {
+  checks = ["token"]
+  fn admit(take by: Staff<Login>, _given: (), edit tx: Tx) -> Lead {
+    hold_token(edit tx, http.caller_of_staff(by))
+    Lead { staff: by }
+  }
 }
 
 // ## Editions
@@ -67,9 +97,10 @@ pub fn lock_draft(edit tx: Tx, year: Int) -> Draft {
 data InEdition { year: Int }
 
 // A handler that takes a Draft is open to anyone who's signed in, for the edition in its path.
-pub Draft is verbs.Caller<Text> {
-  checks = ["draft"]
-  fn admit(take _by: SignedIn<Text>, given: InEdition, edit tx: Tx) -> Draft {
+pub Draft is verbs.Caller<Login> {
+  checks = ["token", "draft"]
+  fn admit(take by: SignedIn<Login>, given: InEdition, edit tx: Tx) -> Draft {
+    hold_token(edit tx, by)
     lock_draft(edit tx, given.year)
   }
 }
@@ -77,9 +108,9 @@ pub Draft is verbs.Caller<Text> {
 // The edition in the path exists, and anyone who's signed in may read it.
 pub check Viewed { pub year: Int, pub previous_year: Int? }
 
-pub Viewed is verbs.Caller<Text> {
+pub Viewed is verbs.Caller<Login> {
   checks = ["edition"]
-  fn admit(take _by: SignedIn<Text>, given: InEdition, edit tx: Tx) -> Viewed {
+  fn admit(take _by: SignedIn<Login>, given: InEdition, edit tx: Tx) -> Viewed {
     edition = error.found(tx.find<EditionState>(editions(), given.year))
     Viewed { year: edition.year, previous_year: edition.previous_year }
   }
@@ -105,7 +136,7 @@ Accounts is tables.OfMember {
 }
 
 pub fn accounts_for(lead: Lead) -> sql.Writable<Accounts, sql.Everyone> {
-  Accounts.whole().for_staff(lead)
+  Accounts.whole().for_staff(lead.staff)
 }
 
 pub type Editions {}

@@ -78,3 +78,11 @@ test "a write that's waiting its turn isn't saved after its token has been repla
     expect status == 200  // It came first, so the new token waited for it.
   })
 }
+
+test "of two leads who replace each other's tokens at once, one is too late" {
+  with_server(() => {
+    leads = [helpers.add_account("bo", :lead), helpers.add_account("cy", :lead)]
+    statuses = tasks.map_index(2, i => leads[i].post("/accounts/{3 - i}/token", "").status())
+    expect statuses.sorted() == [201, 401]
+  })
+}

@@ -7,11 +7,11 @@ import server/http { Created, SignedIn }
 import server/owned
 import server/row
 import server/verbs { Verbs }
-import ./access { Lead }
+import ./access { Lead, Login }
 import ./roster
 import ./unfinished
 
-pub fn add_routes(edit router: http.Router<Text>) {
+pub fn add_routes(edit router: http.Router<Login>) {
   claim before http.Router.adds(_, route, _) { route.entry is :staff or not route.writes }
 
   router.read("GET /editions", list)
@@ -31,11 +31,11 @@ data Edition { year: Int, previous_year: Int?, released_at: Moment? }
 Edition is Json { writes_null = true }
 Edition is Row { keyed_by = ["year"] }
 
-fn list(_: SignedIn<Text>, paging: owned.Wanted<100>) -> Page<Edition> {
+fn list(_: SignedIn<Login>, paging: owned.Wanted<100>) -> Page<Edition> {
   db.page<Edition>(access.editions(), "year", paging.page())
 }
 
-fn show(_: SignedIn<Text>, edit tx: Tx, year: Int) -> Edition {
+fn show(_: SignedIn<Login>, edit tx: Tx, year: Int) -> Edition {
   error.found(tx.find<Edition>(access.editions(), year))
 }
 

@@ -3,12 +3,12 @@ import error
 import server/db { Tx }
 import server/http
 import server/verbs { Verbs }
-import ./access { Draft }
+import ./access { Draft, Login }
 import ./formation { Duty, Formation, Plan }
 import ./player { Name, Squad }
 import ./roster
 
-pub fn add_routes(edit router: http.Router<Text>) {
+pub fn add_routes(edit router: http.Router<Login>) {
   router.change("PUT /editions/:year/teams/:id/formations/:name", save)
   router.change("DELETE /editions/:year/teams/:id/formations/:name", remove)
 }

@@ -8,7 +8,7 @@ import system
 import server/config
 import server/db { Db, Tx }
 import server/http
-import ./access { Role }
+import ./access { Login, Role }
 import ./accounts
 import ./database
 import ./editions
@@ -20,13 +20,16 @@ import ./since_last_year
 import ./teams
 import ./unfinished
 
+// Nothing is saved unless the same transaction has checked the caller's token, and holds it.
+claim before db.Db.write inside db.change { access.hold_token returned _ }
+
 // Apart from the copy of an edition, `update_team` is the only way to a squad's or a lineup's rows.
 claim never uses access.Draft.team except [roster.update_team]
 claim never uses access.Draft.members except [roster.copy_from]
 claim never uses access.Draft.formations except [roster.copy_from]
 claim never uses access.Draft.slots except [roster.copy_from]
 
-fn add_routes(edit router: http.Router<Text>) {
+fn add_routes(edit router: http.Router<Login>) {
   claim before http.Router.adds(_, route, _) {
     route.entry is :credential | :staff or route.text == "GET /healthz"
   }

@@ -5,13 +5,13 @@ import server/db { Tx }
 import server/http
 import server/row_ids
 import server/verbs { Verbs }
-import ./access { Draft }
+import ./access { Draft, Login }
 import ./changes { TeamChange }
 import ./player { Player }
 import ./roster
 import ./team { Kind }
 
-pub fn add_routes(edit router: http.Router<Text>) {
+pub fn add_routes(edit router: http.Router<Login>) {
   router.change("PUT /editions/:year/players/:id/club", transfer)
   router.change("DELETE /editions/:year/players/:id/club", leave_club)
   router.change("PUT /editions/:year/players/:id/national-side", call_up)

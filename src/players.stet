@@ -6,14 +6,14 @@ import server/db { Page, Tx }
 import server/http { Created }
 import server/owned
 import server/verbs { Verbs }
-import ./access { Draft, Viewed }
+import ./access { Draft, Login, Viewed }
 import ./changes { TeamChange }
 import ./moves { Repairs }
 import ./player { Name, Player, Position, Rating }
 import ./roster
 import ./team { Kind }
 
-pub fn add_routes(edit router: http.Router<Text>) {
+pub fn add_routes(edit router: http.Router<Login>) {
   router.query("GET /editions/:year/players", list)
   router.query("GET /editions/:year/players/:id", show)
   router.change("POST /editions/:year/players", add)

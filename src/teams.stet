@@ -8,13 +8,13 @@ import server/http { Created }
 import server/owned
 import server/row
 import server/verbs { Verbs }
-import ./access { Draft, Viewed }
+import ./access { Draft, Login, Viewed }
 import ./formation { Formation }
 import ./player { Name, Player }
 import ./roster
 import ./team { Kind }
 
-pub fn add_routes(edit router: http.Router<Text>) {
+pub fn add_routes(edit router: http.Router<Login>) {
   router.query("GET /editions/:year/teams", list)
   router.query("GET /editions/:year/teams/:id", show)
   router.change("POST /editions/:year/teams", add)

@@ -6,12 +6,12 @@ import server/db { Page, Tx }
 import server/http
 import server/owned
 import server/verbs { Verbs }
-import ./access { Viewed }
+import ./access { Login, Viewed }
 import ./player { Position }
 import ./roster
 import ./team { Kind, Team }
 
-pub fn add_routes(edit router: http.Router<Text>) {
+pub fn add_routes(edit router: http.Router<Login>) {
   router.query("GET /editions/:year/placeholders", list)
 }
 
