@@ -86,3 +86,11 @@ test "of two leads who replace each other's tokens at once, one is too late" {
     expect statuses.sorted() == [201, 401]
   })
 }
+
+test "the admin's account is refused a new token, which couldn't end ADMIN_TOKEN" {
+  with_server(() => {
+    refusal = helpers.add_account("bo", :lead).post("/accounts/1/token", "")
+    expect refusal.status() == 409 and refusal.text_at("code") == "admin_token"
+    expect lead().get("/editions").status() == 200
+  })
+}
