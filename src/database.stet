@@ -177,5 +177,14 @@ pub Migrations is db.Schema {
         """,
     ),
     db_rules.drop("lineup_is_full"),
+    // The admin's token is a setting, so a stored one would outlast a change of that.
+    db.step(
+      "admin_has_no_stored_token",
+      """
+        update account set token_hash = null where id = 1;
+        alter table account add constraint admin_has_no_stored_token
+          check (id <> 1 or token_hash is null)
+        """,
+    ),
   ]
 }

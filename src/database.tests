@@ -5,7 +5,8 @@ import server/db
 import server/scenarios
 import server/test_db
 import ./helpers {
-  add_player, contents_of, release_edition, set_up_league, start_edition, with_server,
+  add_player, contents_of, lead, release_edition, set_up_league, start_edition, with_server,
+  with_token,
 }
 import ./main
 
@@ -85,6 +86,21 @@ test "a database from before the goalkeeper's rule gets it, and keeps its releas
     expect start_edition(2028).status() == 201 and contents_of(2028) == contents_of(2027)
     why = refusal_of("update slot set position = 'striker' where year = 2028") else "accepted"
     expect why.contains("lineup_is_full_with_one_goalkeeper")
+  })
+}
+
+test "the admin's account can't store a token, and loses one that it had before that rule" {
+  inserts: [Sql] = [
+    "update account set token_hash = sha256('a spare token for the admin')",
+    "insert into account (name, role, token_hash) values ('bo', 'lead', sha256('a token for Bo'))",
+  ]
+
+  test_db.run(main.main, Migrations.steps[..31], inserts: inserts, () => {
+    expect with_token("spare", "a spare token for the admin").get("/editions").status() == 401
+    expect with_token("bo", "a token for Bo").get("/editions").status() == 200
+    expect lead().get("/editions").status() == 200
+    expect refusal_of("update account set token_hash = sha256('another') where id = 1") is some(why)
+      and why.contains("admin_has_no_stored_token")
   })
 }
 
