@@ -15,7 +15,7 @@
 5. A hole goes to the best-rated reserve who can play there. A placeholder is marked as one, and plays only where no reserve can.
 6. A repair leaves alone each starter who can stay, and every captain and duty taker is in the lineup.
 7. The lead's reports miss no team that uses a placeholder, and no change from last year.
-8. Once a token has been replaced, nothing more is saved with it.
+8. An account has at most one token. Once that has been replaced, nothing more is saved with it.
 
 ## Other rules that a user would notice
 - A reserve is any real member of the squad who isn't in that lineup. Equal ratings go to the player who was entered first.
@@ -31,5 +31,4 @@
 - There's one draft at a time, and its year is later than the last edition's, though not always the next.
 - The reports compare two editions, so an edit that was undone isn't in them. The first edition is compared with an empty one. Slots are numbered from 0, and placeholders appear only in the teams' report.
 - Replacing a token waits for that account's writes that have begun. A write that's too late gets 401.
-- `ADMIN_TOKEN` goes on working if the admin's account is given another token. To end it, change the setting.
 - A name has 1 to 100 characters, and a formation's has no slash. A squad has at most 200 real players, and a team at most 50 formations.

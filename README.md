@@ -32,7 +32,7 @@ Every request but `GET /healthz` needs a bearer token. A list comes as `{"items"
 | For leads only | |
 |-|-|
 | `POST /accounts` | `{name, role}`, where the role is `editor` or `lead` |
-| `POST /accounts/:id/token` | Gives the account a new token, and ends its last |
+| `POST /accounts/:id/token` | Gives the account a new token, and ends its last. It refuses account 1, whose token is `ADMIN_TOKEN`. To end that, change the setting and restart each copy |
 | `POST /editions` | `{year}`. Starts a draft, as a copy of the latest edition |
 | `POST /editions/:year/release` | If any team is on the placeholder list, it needs `?allow_unfinished=true` |
 | `DELETE /editions/:year` | Discards a draft |
@@ -79,6 +79,7 @@ A rating is 1 to 99. The positions are those in the example, `defensive_midfield
 - Nothing of a released edition is added, changed or deleted.
 - Each lineup has eleven different players from its squad, who can play there and who hold its duties, and exactly one is in goal.
 - A player has at most one club and one national side, and a retired player has neither.
+- The admin's account has no token but `ADMIN_TOKEN`.
 
 **Only tested:**
 - That several holes at once get as many real players as possible, with the highest total rating. This is compared with trying every choice.

@@ -23,7 +23,7 @@ pub Role is Row
 pub type Login { account_id: Int, token_hash: [u8; 32]? }
 
 // The first migration adds this account, which is a lead.
-const admin_id = 1
+pub const admin_id = 1
 
 data TokenOwner is Row { id: Int, role: Role }
 

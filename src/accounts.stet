@@ -1,4 +1,5 @@
 // Release leads add accounts, and hand out their tokens.
+import error
 import json { Json }
 import sql { Row }
 import server/auth
@@ -31,6 +32,10 @@ fn add_account(lead: Lead, edit tx: Tx, new: NewAccount) -> Created<Added> {
 
 // The account's last token stops working. `must_change` fails with 404 if no row matches.
 fn replace_token(lead: Lead, edit tx: Tx, id: Int) -> http.Response {
+  if id == access.admin_id {
+    fail error.conflict("To end the admin's token, change ADMIN_TOKEN.", code: "admin_token")
+  }
+
   token = auth.new_token()
   tx.must_change("update {access.accounts_for(lead)} set token_hash = {token.hash} where id = {id}")
   http.json_with_token(201, "token", token)
