@@ -29,6 +29,16 @@ pub fn Duties.holder(self, duty: Duty) -> Int {
   }
 }
 
+// The claims read each duty through `holder`, so this keeps it from overlooking or mixing up any.
+claim every duties: Duties {
+  duties == Duties {
+    captain: duties.holder(:captain),
+    penalties: duties.holder(:penalties),
+    free_kicks: duties.holder(:free_kicks),
+    corners: duties.holder(:corners),
+  }
+}
+
 pub type Lineup = List<Slot> where it.size == lineup_size
 pub data Formation { slots: Lineup, duties: Duties }
 pub Formation is Json
