@@ -68,10 +68,10 @@ A rating is 1 to 99. The positions are those in the example, `defensive_midfield
 - Every route but `GET /healthz` needs a sign-in. Those that manage accounts, or start, release or discard an edition, need a lead's. Finding a token's account and role is only tested.
 - A route saves nothing until the same transaction has checked its token again. That this check refuses a replaced token, and holds off a replacement until the commit, is only tested.
 
-**Proved,** of an entry in a report. Finding the teams and players to list is SQL, and is only tested, as are the names that an entry shows and the entries of teams that were added or removed.
-- The comparison of two versions of a team lists a new name, and just the players, formations, slots and duties that differ, each slot and duty as it was and as it is.
+**Proved,** of an entry in a report. Finding the teams and players to list is SQL, and is only tested, as are the entries of teams that were added or removed.
+- The comparison of two versions of a team lists a new name, and just the players, formations, slots and duties that differ, each slot and duty as it was and as it is. Each player has their own name, and is marked if they're a placeholder.
 - A player who differs from last year in any way has something in `what`. That it's the right word is only tested.
-- A team on the placeholder list shows all of its placeholders, each with just the formations that use it.
+- A team on the placeholder list shows all of its placeholders, each with just the formations that use it. The rest of its entry is only tested.
 
 **Checked on every repair,** which fails the request if it's false: the lineups that it starts from have eleven slots and one goalkeeper, and the next player id is free.
 

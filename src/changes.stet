@@ -40,7 +40,7 @@ pub TeamChange is Json
 spec fn lists_the_difference(listed: [Who], one: Team, other: Team) -> Bool {
   (every id, _ in one.squad {
     other.squad.has(id) or any each in listed { each.id == id }
-  }) and every each in listed { one.squad.has(each.id) and not other.squad.has(each.id) }
+  }) and every each in listed { each.is_in(one) and not other.squad.has(each.id) }
 }
 
 spec fn slot_of(of: Team, name: Str, number: Int) -> Slot? {
@@ -51,8 +51,17 @@ spec fn holder_of(of: Team, name: Str, duty: Duty) -> Int? {
   (try of.formations.get(name)).duties.holder(duty)
 }
 
-spec fn shows(shown: Starter?, slot: Slot?) -> Bool {
-  shown?.position == slot?.position and shown?.player.id == slot?.player_id
+// The name and the placeholder's mark are that player's own.
+spec fn Who.is_in(self, of: Team) -> Bool {
+  of.squad.get(@id) is some(member)
+    and member.name == @name
+    and member.is_placeholder == @is_placeholder
+}
+
+spec fn shows(shown: Starter?, of: Team, slot: Slot?) -> Bool {
+  shown?.position == slot?.position
+    and shown?.player.id == slot?.player_id
+    and if shown is some(each) { each.player.is_in(of) }
 }
 
 // It lists just the slots and the duties that differ, each as it was and as it is.
@@ -65,8 +74,8 @@ spec fn FormationChange.is_exact(self, before: Team, after: Team) -> Bool {
     })
     and (every each in @slots {
       slot_of(before, @name, each.slot) != slot_of(after, @name, each.slot)
-        and shows(each.before, slot_of(before, @name, each.slot))
-        and shows(each.after, slot_of(after, @name, each.slot))
+        and shows(each.before, before, slot_of(before, @name, each.slot))
+        and shows(each.after, after, slot_of(after, @name, each.slot))
     })
     and (every duty: Duty {
       holder_of(before, @name, duty) == holder_of(after, @name, duty)
@@ -76,10 +85,13 @@ spec fn FormationChange.is_exact(self, before: Team, after: Team) -> Bool {
       each.before?.id != each.after?.id
         and each.before?.id == holder_of(before, @name, each.duty)
         and each.after?.id == holder_of(after, @name, each.duty)
+        and (if each.before is some(was) { was.is_in(before) })
+        and if each.after is some(now) { now.is_in(after) }
     }
 }
 
 pub fn between(before: Team, after: Team) -> TeamChange {
+  claim result.id == after.id and result.kind == after.kind
   claim result.name == after.name and (result.previous_name else after.name) == before.name
   claim lists_the_difference(result.joined, after, before)
   claim lists_the_difference(result.left, before, after)
