@@ -3,9 +3,12 @@
 ## Open questions about the spec
 - **Which sport, and what's "the required number"?** Football: eleven slots, of which one is the goalkeeper's.
 - **Do the captaincy and the duties belong to a team or to a formation?** To each formation, so that whoever takes a penalty is on the pitch.
-- **May a repair move another starter to avoid a placeholder?** No. Only reserves are promoted.
+- **May a repair move another starter to avoid a placeholder?** No. Only reserves are promoted. So a starting right back who could cover at center back stays put, and a placeholder plays there while a second right back is on the bench. Saving the formation afresh mends that.
 - **May an edition be released with placeholders?** Yes, but the lead has to say so, since a release can't be undone.
 - **May next year's edition start before this year's is released?** No, so "last year" never shifts under a report.
+- **Should reversing a move also reverse its repairs?** It doesn't. A player who returns is a reserve, and whoever took their slot and duties keeps them. A placeholder that's needed again is a new one, so the teams' report shows one placeholder replacing another.
+- **Should a duty that was inherited move on to a better starter?** It doesn't. The first real player to join a lineup of placeholders keeps the captaincy and the kicks, whoever signs later.
+- **Should a lead be able to list and remove accounts?** There's no route for either. Replacing a token shuts its holder out, but not out of any other account that they added or took a token for while they were a lead.
 
 ## Rules that must always hold
 1. Every lineup has exactly eleven different players, all from its own squad, and exactly one of them is in goal.
@@ -27,8 +30,8 @@
 - An editor's formation is refused if it names someone twice, out of position or from another squad, or gives a duty to someone who's named in no slot.
 - A player has no nationality, so any national side may call them up. A move takes them out of their last team of that kind.
 - A new team has no formation. Real players are never deleted: a retired one stays in later editions, marked as retired, and a disbanded team's stay without that team.
-- Players and teams keep their ids from year to year. A discarded draft's player ids are used again.
+- Players and teams keep their ids from year to year. A discarded draft's player ids are used again. Its `Idempotency-Key`s are still remembered for a day, so an import into the next draft needs new keys, or it gets the old replies and saves nothing.
 - There's one draft at a time, and its year is later than the last edition's, though not always the next.
-- The reports compare two editions, so an edit that was undone isn't in them. The first edition is compared with an empty one. Slots are numbered from 0, and placeholders appear only in the teams' report.
+- The reports compare two editions, so they show where things stand, and not the edits that led there. The first edition is compared with an empty one. Slots are numbered from 0, and placeholders appear only in the teams' report.
 - Replacing a token waits for that account's writes that have begun. A write that's too late gets 401.
-- A name has 1 to 100 characters, and a formation's has no slash. A squad has at most 200 real players, and a team at most 50 formations.
+- A name has 1 to 100 characters, and a formation's has no slash or control character, and isn't `.` or `..`. A squad has at most 200 real players, and a team at most 50 formations.

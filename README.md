@@ -56,7 +56,7 @@ Editors and leads can read `GET /editions` and `GET /editions/:year`, and use th
 A rating is 1 to 99. The positions are those in the example, `defensive_midfield` and `attacking_midfield`. The duties are `captain`, `penalties`, `free_kicks` and `corners`.
 
 ## What's proved, and what isn't
-**Proved,** of a team as it's held in memory. That its rows are read and written back faithfully is only tested.
+**Proved,** of a team as it's held in memory. That an edit saves every team that it affects, and that their rows are read and written back faithfully, is only tested.
 - Whenever a team is saved, each lineup has eleven different players from its squad, each able to play their position and exactly one in goal, and the captain and the duty takers are among them. No placeholder plays where a real reserve could, is captain beside a real starter, or takes a kick beside a real outfielder.
 - A repair leaves out no reserve who could have had a hole and has a higher rating than the replacement, or has the same and was entered first.
 - A vacant captaincy goes to the best-rated real starter, and a vacant kick to the best-rated real outfielder, with ties to the first entered. The goalkeeper never inherits a kick.
@@ -65,7 +65,7 @@ A rating is 1 to 99. The positions are those in the example, `defensive_midfield
 **Proved,** of what the routes call. A proof can't see what a SQL statement does.
 - Joining or leaving a club saves only teams that the database said were clubs, and a national side's moves save only national sides. Those two lookups are only tested.
 - Saving a team writes only through tables that are narrowed to that team and year, apart from the counter of player ids. That the four narrowing conditions in src/access.stet are right is only tested.
-- Every route but `GET /healthz` needs a sign-in. Those that manage accounts, or start, release or discard an edition, need a lead's. Finding a token's account and role is only tested.
+- Every route but `GET /healthz` needs a sign-in. Those that manage accounts, or start, release or discard an edition, need a staff role. That only a lead has one is only tested, as is finding a token's account and role.
 - A route saves nothing until the same transaction has checked its token again. That this check refuses a replaced token, and holds off a replacement until the commit, is only tested.
 
 **Proved,** of an entry in a report. Finding the teams and players to list is SQL, and is only tested, as are the entries of teams that were added or removed.
@@ -80,6 +80,8 @@ A rating is 1 to 99. The positions are those in the example, `defensive_midfield
 - Each lineup has eleven different players from its squad, who can play there and who hold its duties, and exactly one is in goal.
 - A player has at most one club and one national side, and a retired player has neither.
 - The admin's account has no token but `ADMIN_TOKEN`.
+
+The database doesn't stop another program from putting a placeholder in two squads. No route does that, and afterward an edit that would drop the placeholder gets 404.
 
 **Only tested:**
 - That several holes at once get as many real players as possible, with the highest total rating. This is compared with trying every choice.

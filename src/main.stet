@@ -23,7 +23,8 @@ import ./unfinished
 // Nothing is saved unless the same transaction has checked the caller's token, and holds it.
 claim before db.Db.write inside db.change { access.hold_token returned _ }
 
-// Apart from the copy of an edition, `update_team` is the only way to a squad's or a lineup's rows.
+// Only `update_team` and the copy of an edition write a squad's or a lineup's rows. Deleting a team
+// or an edition also removes them, by cascade.
 claim never uses access.Draft.team except [roster.update_team]
 claim never uses access.Draft.members except [roster.copy_from]
 claim never uses access.Draft.formations except [roster.copy_from]

@@ -1,5 +1,5 @@
 // The release lead's reports of what has changed since the edition that this one was copied from.
-// They compare the two editions, so an edit that was undone isn't in them.
+// They compare the two editions, so they don't show the edits in between.
 import json { Json }
 import sql { Row }
 import server/db { Page, Tx }
