@@ -3,7 +3,10 @@ import json
 import keys
 import server/scenarios { Reply, TestClient }
 import server/test_db
-import ./helpers { add_editor, contents_of, lead, release_edition, start_edition, with_server }
+import ./helpers {
+  add_editor, contents_of, lead, release_edition, set_up_league, start_edition, with_server,
+}
+import ./samples
 
 with scenarios, Keys, keys.KeyChecks = helpers.fake_keys()
 
@@ -116,4 +119,157 @@ test "a discard frees the keys of a copied draft, and not those of the released 
     expect sign(keyed("p1"), "Ivo Brandt").status() == 409
     expect contents_of(2027) == released
   })
+}
+
+// ## Every edit
+
+// Each suits the league, in this order.
+fn edits() -> List<(Text, Text, Text)> {
+  [
+    ("POST", "/players", striker("Ivo Brandt")),
+    ("PATCH", "/players/:id", `{"rating":50}`),
+    ("PUT", "/players/:id/club", `{"team_id":2}`),
+    ("DELETE", "/players/:id/club", ""),
+    ("DELETE", "/players/:id/national-side", ""),
+    ("PUT", "/players/:id/national-side", `{"team_id":3}`),
+    ("PUT", "/players/:id/retirement", ""),
+    ("DELETE", "/players/:id/retirement", ""),
+    ("PUT", "/teams/:id/formations/:name", json.encode(samples.open_plan())),
+    ("DELETE", "/teams/:id/formations/:name", ""),
+    ("PATCH", "/teams/:id", `{"name":"United"}`),
+    ("DELETE", "/teams/:id", ""),
+    ("POST", "/teams", `{"name":"Harbour Rovers","kind":"club"}`),
+  ]
+}
+
+// This asks the server for its routes, so it fails until a new edit is listed above.
+test "every edit is saved once in each draft that it's sent to" {
+  with_server(() => {
+    served = scenarios.served_routes()
+      .filter(((method, pattern)) => method != "GET" and pattern.starts_with("/editions/:year/"))
+
+    listed = edits().map(((method, pattern, _)) => (method, "/editions/:year{pattern}"))
+    expect served.filter(route => not listed.has(route)) == [("POST", "/editions/:year/release")]
+
+    _ = set_up_league()
+    _ = release_edition(2027)
+    for _ in 0..2 {
+      expect start_edition(2028).status() == 201
+      for number, (method, pattern, body) in edits() {
+        path = "/editions/2028" + pattern.replace(":id", "1").replace(":name", "Cup")
+        before = contents_of(2028)
+        first = keyed("e{number}").call(method, path, body)
+        after = contents_of(2028)
+        expect first.status() < 300 and after != before
+
+        retry = keyed("e{number}").call(method, path, body)
+        expect (retry.status(), retry.body) == (first.status(), first.body)
+        expect contents_of(2028) == after
+      }
+
+      discard(2028)
+    }
+  })
+}
+
+// ## Any order of requests
+// Two leads send them, beside a model that's written from the rules in NOTES.md.
+
+type Sender = admin | bo
+type Key = first | second | third | no_key
+type Ask = start | add_ivo | add_teo | discard | release | add_account
+
+data Step { sender: Sender, key: Key, ask: Ask }
+
+// A request that was saved, and the status and body of its reply.
+data Use { ask: Ask, year: Int, reply: (Int, Text) }
+
+// `year` is the draft's, or the next one's if there's none.
+data Model {
+  year: Int = 2027,
+  has_draft: Bool = false,
+  players: List<Text> = [],
+  released_players: List<Text> = [],
+  accounts: Int = 2,
+  used: Map<(Sender, Key), Use> = Map(),
+}
+
+fn send(client: TestClient, ask: Ask, year: Int) -> Reply {
+  match ask {
+    :start => client.post("/editions", json.object().int("year", year).finish())
+    :add_ivo | :add_teo => client.post("/editions/{year}/players", striker(ask.name))
+    :discard => client.delete("/editions/{year}")
+    :release => client.post("/editions/{year}/release", "")
+    :add_account => client.post("/accounts", `{"name":"Ana","role":"editor"}`)
+  }
+}
+
+// Returns the status of a request whose key is new.
+fn Model.carry_out(edit self, ask: Ask) -> Int {
+  match ask {
+    :add_account => {
+      @accounts += 1
+      201
+    }
+    :start if @has_draft => 409
+    :start => {
+      (@has_draft, @players) = (true, @released_players)
+      201
+    }
+    _ if not @has_draft => 404
+    :add_ivo | :add_teo => {
+      @players.push(ask.name)
+      201
+    }
+    :discard => {
+      year = @year
+      @used.retain((_, use) => use.year != year or use.ask is :discard | :add_account)
+      @has_draft = false
+      204
+    }
+    :release => {
+      (@has_draft, @released_players, @year) = (false, @players, @year + 1)
+      200
+    }
+  }
+}
+
+fn Model.expect_reply(edit self, step: Step, reply: Reply) {
+  if @used.get((step.sender, step.key)) is some(use) {
+    if use.ask == step.ask and (use.year == @year or use.ask is :add_account) {
+      expect (reply.status(), reply.body) == use.reply
+    } else {
+      // An edit's edition is looked for before its key.
+      has_nowhere_to_go = step.ask is :add_ivo | :add_teo and not @has_draft
+      expect reply.status() == if has_nowhere_to_go { 404 } else { 409 }
+    }
+
+    return
+  }
+
+  use = Use { ask: step.ask, year: @year, reply: (reply.status(), reply.body) }
+  expect reply.status() == @carry_out(step.ask)
+  if reply.status() < 300 and step.key != :no_key { @used[(step.sender, step.key)] = use }
+}
+
+fn play(steps: [Step]) {
+  bo = helpers.add_account("bo", :lead)
+  var model = Model {}
+  for step in steps {
+    sender = if step.sender == :bo { bo } else { lead() }
+    client = if step.key == :no_key { sender } else { keyed(step.key.name, sender) }
+    model.expect_reply(step, send(client, step.ask, model.year))
+
+    expect test_db.rows("select id from account").size == model.accounts
+    edition = "/editions/{model.year}"
+    expect lead().get(edition).status() == if model.has_draft { 200 } else { 404 }
+    if model.has_draft { expect names_at("{edition}/players") == model.players }
+  }
+}
+
+test "in any order of requests, a key counts as used until its draft is discarded" (
+  steps: [Step; 40],
+) {
+  set_time_limit(5m)
+  with_server(() => play(steps))
 }
