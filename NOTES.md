@@ -19,6 +19,7 @@
 6. A repair leaves alone each starter who can stay, and every captain and duty taker is in the lineup.
 7. The lead's reports miss no team that uses a placeholder, and no change from last year.
 8. An account has at most one token. Once that has been replaced, nothing more is saved with it.
+9. An edit never gets the reply of one made to a discarded draft, and a retry is never saved twice in one draft, for the day that its key lasts.
 
 ## Other rules that a user would notice
 - A reserve is any real member of the squad who isn't in that lineup. Equal ratings go to the player who was entered first.
@@ -30,7 +31,10 @@
 - An editor's formation is refused if it names someone twice, out of position or from another squad, or gives a duty to someone who's named in no slot.
 - A player has no nationality, so any national side may call them up. A move takes them out of their last team of that kind.
 - A new team has no formation. Real players are never deleted: a retired one stays in later editions, marked as retired, and a disbanded team's stay without that team.
-- Players and teams keep their ids from year to year. A discarded draft's player ids are used again. Its `Idempotency-Key`s are still remembered for a day, so an import into the next draft needs new keys, or it gets the old replies and saves nothing.
+- Players and teams keep their ids from year to year. A discarded draft's player ids are used again.
+- An `Idempotency-Key` belongs to the account that sent it, and is remembered for a day. Until then a retry gets the first reply, and a different request under that key gets 409, whatever its route.
+- A discard frees the keys of the request that started the draft and of every edit to it, whoever sent them. Its own key stays, and so do those used for accounts.
+- A key that was used in a released edition isn't freed, so in the next it's refused with 409 until its day is over.
 - There's one draft at a time, and its year is later than the last edition's, though not always the next.
 - The reports compare two editions, so they show where things stand, and not the edits that led there. The first edition is compared with an empty one. Slots are numbered from 0, and placeholders appear only in the teams' report.
 - Replacing a token waits for that account's writes that have begun. A write that's too late gets 401.

@@ -91,6 +91,8 @@ pub fn lock_draft(edit tx: Tx, year: Int) -> Draft {
     fail error.conflict("The {year} edition is released, and can't change.", code: "released")
   }
 
+  // The request's idempotency key now goes with this draft, so a discard frees it (database.stet).
+  _ = tx.one<Text>("select set_config('roster.draft_year', {year}::bigint::text, true)")
   Draft { year }
 }
 

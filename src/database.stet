@@ -186,5 +186,22 @@ pub Migrations is db.Schema {
           check (id <> 1 or token_hash is null)
         """,
     ),
+    // acted_once is the library's table of idempotency keys. It stores a reply after the handler
+    // has run, and the key then goes with the draft that `access.lock_draft` named. A discard's own
+    // draft is gone by then, so that key stays.
+    db.step(
+      "keys_go_with_their_draft",
+      """
+        alter table acted_once add column draft_year bigint references edition on delete cascade;
+        create function tie_key_to_draft() returns trigger language plpgsql as $$
+          begin
+            new.draft_year = (select year from edition
+              where year::text = current_setting('roster.draft_year', true));
+            return new;
+          end $$;
+        create trigger tie_key_to_draft before insert or update of response on acted_once
+          for each row execute function tie_key_to_draft()
+        """,
+    ),
   ]
 }

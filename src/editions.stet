@@ -43,6 +43,9 @@ data NewEdition is Json { year: Year }
 
 // If two leads start one at once, the table's unique indexes refuse the second with 409.
 fn start(lead: Lead, edit tx: Tx, new: NewEdition) -> Created<Edition> {
+  // Even a draft with nothing to copy is locked, since that ties this request's key to it.
+  claim if succeeds { access.lock_draft returned _ }
+
   editions = access.editions_for(lead)
   latest = tx.one<Edition>("select * from {editions} order by year desc limit 1")
   if latest is some(previous) {
@@ -59,11 +62,8 @@ fn start(lead: Lead, edit tx: Tx, new: NewEdition) -> Created<Edition> {
     insert into {editions} (year, previous_year) values ({new.year}, {latest?.year}) returning *
     """))
 
-  if latest is some(previous) {
-    draft = access.lock_draft(edit tx, new.year)
-    roster.copy_from(edit tx, draft, previous.year)
-  }
-
+  draft = access.lock_draft(edit tx, new.year)
+  if latest is some(previous) { roster.copy_from(edit tx, draft, previous.year) }
   Created(started)
 }
 

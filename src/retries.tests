@@ -1,6 +1,7 @@
 // An Idempotency-Key is remembered for a day, or until the draft that it was used in is discarded.
 import json
 import keys
+import tasks
 import server/scenarios { Reply, TestClient }
 import server/test_db
 import ./helpers {
@@ -118,6 +119,53 @@ test "a discard frees the keys of a copied draft, and not those of the released 
     expect ivo.json_at("is_retired") == "true" and ivo.json_at("club_id") == "null"
     expect sign(keyed("p1"), "Ivo Brandt").status() == 409
     expect contents_of(2027) == released
+  })
+}
+
+test "a key that has expired and is then used for an account no longer goes with the draft" {
+  with_server(() => {
+    expect start_edition(2027).status() == 201 and sign(keyed("a1"), "Ivo Brandt").status() == 201
+    scenarios.wait(25h)
+    expect add_ana().int_at("id") == 2
+    discard(2027)
+    expect add_ana().int_at("id") == 2
+  })
+}
+
+test "whichever draft an edit and its twin reach during a restart, the new one has it once" {
+  with_server(() => {
+    editors = [keyed("p1", add_editor("ann")), keyed("p1")]
+    _ = start_edition(2027)
+    head_start = each(0ms, 1ms, 3ms, 10ms)
+    (statuses, _) = tasks.all(
+      () => tasks.map_index(8, i => {
+        scenarios.wait(2ms * (i / 4))
+        sign(editors[i % 2], "From {i % 2}").status()
+      }),
+      () => {
+        scenarios.wait(head_start)
+        discard(2027)
+        expect start_edition(2027).status() == 201
+      },
+    )
+
+    expect statuses.all(status => status is 201 | 404)
+    for i, editor in editors {
+      id = sign(editor, "From {i}").int_at("id")
+      expect lead().get("/editions/2027/players/{id}").text_at("name") == "From {i}"
+    }
+
+    expect names_at("/editions/2027/players").sorted() == ["From 0", "From 1"]
+  })
+}
+
+test "whatever fails, a draft and its keys are discarded together or not at all" {
+  set_time_limit(5m)
+  with_server(() => {
+    _ = run_import()
+    _ = simulate(() => lead().delete("/editions/2027"))
+    _ = run_import()
+    expect_imported(2027)
   })
 }
 
