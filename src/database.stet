@@ -203,5 +203,21 @@ pub Migrations is db.Schema {
           for each row execute function tie_key_to_draft()
         """,
     ),
+    // Nothing says what the earlier keys were used for. They're tied to the open draft, or deleted
+    // if there's none. That leaves out a lead's 204, which may be a discard's, and a key that was
+    // saved in the same transaction as an account's row.
+    db.step(
+      "earlier_keys_go_with_the_draft",
+      """
+        with draft as (select year from edition where released_at is null),
+          earlier as (
+            select who, key from acted_once
+            where not (status = 204 and rank = 1) and xmin not in (select xmin from account)),
+          tied as (
+            update acted_once set draft_year = draft.year from draft
+            where (who, key) in (table earlier))
+        delete from acted_once where (who, key) in (table earlier) and not exists (table draft)
+        """,
+    ),
   ]
 }

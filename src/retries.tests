@@ -1,13 +1,16 @@
 // An Idempotency-Key is remembered for a day, or until the draft that it was used in is discarded.
 import json
 import keys
+import sql
 import tasks
+import server/db
 import server/scenarios { Reply, TestClient }
 import server/test_db
 import ./helpers {
   add_editor, contents_of, lead, release_edition, set_up_league, start_edition, with_server,
 }
 import ./samples
+import ./database
 
 with scenarios, Keys, keys.KeyChecks = helpers.fake_keys()
 
@@ -165,6 +168,36 @@ test "whatever fails, a draft and its keys are discarded together or not at all"
     _ = run_import()
     _ = simulate(() => lead().delete("/editions/2027"))
     _ = run_import()
+    expect_imported(2027)
+  })
+}
+
+// ## Keys from an earlier build
+
+fn execute(statement: Sql) {
+  with db.Pool = db.new_pool(), db.Db = test_db.of_scene() {
+    db.transaction(tx => tx.execute(db.unchecked(statement)))
+  }
+}
+
+test "an import from before keys went with their draft is freed by its discard" {
+  with_server(() => {
+    execute("alter table acted_once disable trigger tie_key_to_draft")
+    expect add_ana().int_at("id") == 2 and start_edition(2027).status() == 201
+    expect keyed("d1").delete("/editions/2027").status() == 204
+    replies = run_import()
+    was_discarded = each(false, true)
+    if was_discarded { discard(2027) }
+
+    execute("alter table acted_once enable trigger tie_key_to_draft")
+    execute(database.Migrations.steps[33].statement())  // earlier_keys_go_with_the_draft
+    if not was_discarded {
+      expect run_import() == replies
+      discard(2027)
+    }
+
+    _ = run_import()
+    expect keyed("d1").delete("/editions/2027").status() == 204 and add_ana().int_at("id") == 2
     expect_imported(2027)
   })
 }
