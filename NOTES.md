@@ -1,14 +1,7 @@
 # Notes
 
 ## Open questions about the spec
-- **Which sport, and what's "the required number"?** Football: eleven slots, of which one is the goalkeeper's.
-- **Do the captaincy and the duties belong to a team or to a formation?** To each formation, so that whoever takes a penalty is on the pitch.
-- **May a repair move another starter to avoid a placeholder?** No. Only reserves are promoted. So a starting right back who could cover at center back stays put, and a placeholder plays there while a second right back is on the bench. Saving the formation afresh mends that.
-- **May an edition be released with placeholders?** Yes, but the lead has to say so, since a release can't be undone.
-- **May next year's edition start before this year's is released?** No, so "last year" never shifts under a report.
-- **Should reversing a move also reverse its repairs?** It doesn't. A player who returns is a reserve, and whoever took their slot and duties keeps them. A placeholder that's needed again is a new one, so the teams' report shows one placeholder replacing another.
-- **Should a duty that was inherited move on to a better starter?** It doesn't. The first real player to join a lineup of placeholders keeps the captaincy and the kicks, whoever signs later.
-- **Should a lead be able to list and remove accounts?** There's no route for either. Replacing a token shuts its holder out, but not out of any other account that they added or took a token for while they were a lead.
+None.
 
 ## Rules that must always hold
 1. Every lineup has exactly eleven different players, all from its own squad, and exactly one of them is in goal.
@@ -18,10 +11,16 @@
 5. A hole goes to the best-rated reserve who can play there. A placeholder is marked as one, and plays only where no reserve can.
 6. A repair leaves alone each starter who can stay, and every captain and duty taker is in the lineup.
 7. The lead's reports miss no team that uses a placeholder, and no change from last year.
-8. An account has at most one token. Once that has been replaced, nothing more is saved with it.
+8. An account has at most one token. Once its replacement or the account's removal has been answered, nothing more is saved with it.
 9. An edit never gets the reply of one made to a discarded draft, and a retry is never saved twice in one draft, for the day that its key lasts.
+10. The list of accounts shows every account that can sign in, and never a token or its hash.
 
 ## Other rules that a user would notice
+- The sport is football, so a lineup has eleven slots, of which one is the goalkeeper's.
+- The captaincy and the duties belong to each formation, so that whoever takes a penalty is on the pitch.
+- A repair moves no starter, and only promotes reserves. So a starting right back who could cover at center back stays put, and a placeholder plays there while a second right back is on the bench. Saving the formation afresh mends that.
+- Reversing a move doesn't reverse its repairs. A player who returns is a reserve, and whoever took their slot and duties keeps them. A placeholder that's needed again is a new one, so the teams' report shows one placeholder replacing another.
+- An inherited duty stays when someone better signs. So the first real player to join a lineup of placeholders keeps the captaincy and the kicks.
 - A reserve is any real member of the squad who isn't in that lineup. Equal ratings go to the player who was entered first.
 - With several holes at once, as in a new formation, a versatile reserve takes the hole that nobody else can, even if they're the best for another.
 - A signing or a new rating displaces no real starter. To pick a lineup afresh, save the formation with no players named.
@@ -35,7 +34,9 @@
 - An `Idempotency-Key` belongs to the account that sent it, and is remembered for a day. Until then a retry gets the first reply, and a different request under that key gets 409, whatever its route.
 - A discard frees the keys of the request that started the draft and of every edit to it, whoever sent them. Its own key stays, and so do those used for accounts.
 - A key that was used in a released edition isn't freed, so in the next it's refused with 409 until its day is over.
-- There's one draft at a time, and its year is later than the last edition's, though not always the next.
+- There's one draft at a time, so "last year" never shifts under a report. Its year is later than the last edition's, though not always the next.
+- A release with placeholders needs the lead's say-so, since it can't be undone.
 - The reports compare two editions, so they show where things stand, and not the edits that led there. The first edition is compared with an empty one. Slots are numbered from 0, and placeholders appear only in the teams' report.
-- Replacing a token waits for that account's writes that have begun. A write that's too late gets 401.
+- Replacing a token or removing an account waits for that account's writes that have begun. A write that's too late gets 401.
+- A lead may remove any account but account 1, even their own. Its edits stay, and so do the accounts that it added. Its id is never used again, and gets 404 as an unknown one does.
 - A name has 1 to 100 characters, and a formation's has no slash or control character, and isn't `.` or `..`. A squad has at most 200 real players, and a team at most 50 formations.
