@@ -33,6 +33,7 @@ Every request but `GET /healthz` needs a bearer token. A list comes as `{"items"
 
 | For leads only | |
 |-|-|
+| `GET /accounts` | Each account's `id`, `name`, `role` and `has_token` |
 | `POST /accounts` | `{name, role}`, where the role is `editor` or `lead` |
 | `POST /accounts/:id/token` | Gives the account a new token, and ends its last. It refuses account 1, whose token is `ADMIN_TOKEN`. To end that, change the setting and restart each copy |
 | `POST /editions` | `{year}`. Starts a draft, as a copy of the latest edition |

@@ -141,6 +141,11 @@ pub fn accounts_for(lead: Lead) -> sql.Writable<Accounts, sql.Everyone> {
   Accounts.whole().for_staff(lead.staff)
 }
 
+// A list can't lock its caller's account as a Lead does, and doesn't need to.
+pub fn accounts(staff: Staff<Login>) -> sql.Rows<Accounts> {
+  Accounts.whole().for_staff(staff).read_only()
+}
+
 pub type Editions {}
 
 Editions is tables.Shared {

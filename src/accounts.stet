@@ -1,10 +1,11 @@
-// Release leads add accounts, and hand out their tokens.
+// Release leads list and add accounts, and hand out their tokens.
 import error
 import json { Json }
 import sql { Row }
 import server/auth
-import server/db { Tx }
-import server/http { Created }
+import server/db { Page, Tx }
+import server/http { Created, Staff }
+import server/owned
 import server/row
 import server/verbs { Verbs }
 import ./access { Lead, Login, Role }
@@ -12,10 +13,23 @@ import ./access { Lead, Login, Role }
 pub fn add_routes(edit router: http.Router<Login>) {
   claim before http.Router.adds(_, route, _) { route.entry is :staff }
 
+  router.query("GET /accounts", list)
   router.change("POST /accounts", add_account)
 
   // A token is never stored, so a retry can't be sent the same one. It gets a new one.
   router.change("POST /accounts/:id/token", replace_token, key: :ignored)
+}
+
+data Account is Json, Row { id: Int, name: Text, role: Role, has_token: Bool }
+
+// The admin's token is a setting, so it isn't stored.
+fn list(lead: Staff<Login>, edit tx: Tx, paging: owned.Wanted<500>) -> Page<Account> {
+  rows: sql.Rows<Account> = """
+    select id, name, role, (id = {access.admin_id} or token_hash is not null) as has_token
+    from {access.accounts(lead)}
+    """
+
+  tx.page<Account>(rows, "id", paging.page())
 }
 
 type Name = Text where 1 <= it.char_count() <= 100

@@ -1,6 +1,6 @@
 import keys
 import tasks
-import server/scenarios { Reply }
+import server/scenarios { Reply, TestClient, anonymous }
 import server/test_db
 import ./helpers { contents_of, lead, set_up_league, with_server }
 
@@ -92,5 +92,45 @@ test "the admin's account is refused a new token, which couldn't end ADMIN_TOKEN
     refusal = helpers.add_account("bo", :lead).post("/accounts/1/token", "")
     expect refusal.status() == 409 and refusal.text_at("code") == "admin_token"
     expect lead().get("/editions").status() == 200
+  })
+}
+
+// The admin adds Bo, who adds Spare and takes its token, and adds Ana with none.
+fn add_bo_and_spare() -> (TestClient, TestClient) {
+  bo = helpers.add_account("Bo", :lead)
+  expect bo.post("/accounts", `{"name":"Spare","role":"lead"}`).int_at("id") == 3
+  spare = helpers.with_token("Spare", bo.post("/accounts/3/token", "").text_at("token"))
+  expect bo.post("/accounts", `{"name":"Ana","role":"editor"}`).int_at("id") == 4
+  (bo, spare)
+}
+
+fn ids_in(page: Reply) -> List<Int> {
+  List.filled_by(page.int_at("items.size"), at => page.int_at("items.{at}.id"))
+}
+
+test "a lead sees every account, and of its token only whether there is one" {
+  with_server(() => {
+    (bo, _) = add_bo_and_spare()
+    items = [
+      `{"id":1,"name":"admin","role":"lead","has_token":true}`,
+      `{"id":2,"name":"Bo","role":"lead","has_token":true}`,
+      `{"id":3,"name":"Spare","role":"lead","has_token":true}`,
+      `{"id":4,"name":"Ana","role":"editor","has_token":false}`,
+    ]
+
+    for client in [lead(), bo] {
+      expect client.get("/accounts").body == `{"items":[` + items.join(",") + "]}"
+    }
+
+    first = lead().get("/accounts?limit=3")
+    expect ids_in(first) == [1, 2, 3]
+    expect ids_in(lead().get("/accounts?limit=3&after={first.text_at("next")}")) == [4]
+  })
+}
+
+test "only a lead sees the accounts" {
+  with_server(() => {
+    expect helpers.add_editor("ann").get("/accounts").status() == 403
+    expect anonymous().get("/accounts").status() == 401
   })
 }

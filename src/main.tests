@@ -115,10 +115,11 @@ test "a token is in no later reply, no row and no line of the log" {
       ann.get("/editions"),
       ann.post("/accounts/1/token", ""),
       stranger.get("/editions"),
+      lead().get("/accounts"),
       client.post("/accounts/{id}/token", ""),
     ]
 
-    expect replies.map(reply => reply.status()) == [200, 403, 401, 201]
+    expect replies.map(reply => reply.status()) == [200, 403, 401, 200, 201]
     for secret in [token, helpers.admin_token] {
       expect not replies.any(reply => reply.contains(secret)) and not since.was_logged(secret)
       expect not test_db.read_rows().any(row => row.value.contains(secret))
