@@ -35,6 +35,7 @@ Every request but `GET /healthz` needs a bearer token. A list comes as `{"items"
 |-|-|
 | `GET /accounts` | Each account's `id`, `name`, `role` and `has_token` |
 | `POST /accounts` | `{name, role}`, where the role is `editor` or `lead` |
+| `DELETE /accounts/:id` | Removes the account, and ends its token. It refuses account 1 |
 | `POST /accounts/:id/token` | Gives the account a new token, and ends its last. It refuses account 1, whose token is `ADMIN_TOKEN`. To end that, change the setting and restart each copy |
 | `POST /editions` | `{year}`. Starts a draft, as a copy of the latest edition |
 | `POST /editions/:year/release` | If any team is on the placeholder list, it needs `?allow_unfinished=true` |

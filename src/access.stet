@@ -48,9 +48,9 @@ fn find_login(take hash: [u8; 32]) -> auth.LookupResult<Login> {
 
 fn account_of(login: Login) -> Text { "{login.account_id}" }
 
-// A token can be replaced after it has signed a request in. So each write checks it again, and
-// locks its account until the commit. Shared locks could overlap forever, and keep a new token
-// waiting.
+// A token can be replaced, or its account removed, after it has signed a request in. So each write
+// checks it again, and locks its account until the commit. Shared locks could overlap forever, and
+// keep a new token or a removal waiting.
 pub fn hold_token(edit tx: Tx, caller: SignedIn<Login>) {
   hash = caller.id.token_hash else return
   held = tx.one<Int>("""
@@ -58,7 +58,11 @@ pub fn hold_token(edit tx: Tx, caller: SignedIn<Login>) {
     """)
 
   if held is none {
-    fail error.new(401, "This token has been replaced.", code: "token_replaced")
+    fail error.new(
+      401,
+      "This token has been replaced, or its account removed.",
+      code: "token_replaced",
+    )
   }
 }
 

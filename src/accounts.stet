@@ -1,4 +1,4 @@
-// Release leads list and add accounts, and hand out their tokens.
+// Release leads list, add and remove accounts, and hand out their tokens.
 import error
 import json { Json }
 import sql { Row }
@@ -15,6 +15,7 @@ pub fn add_routes(edit router: http.Router<Login>) {
 
   router.query("GET /accounts", list)
   router.change("POST /accounts", add_account)
+  router.change("DELETE /accounts/:id", remove)
 
   // A token is never stored, so a retry can't be sent the same one. It gets a new one.
   router.change("POST /accounts/:id/token", replace_token, key: :ignored)
@@ -44,13 +45,23 @@ fn add_account(lead: Lead, edit tx: Tx, new: NewAccount) -> Created<Added> {
     """)))
 }
 
+// No edit or other account refers to this row, and its id came from a sequence. Deleting it waits
+// for any write that holds its token.
+fn remove(lead: Lead, edit tx: Tx, id: Int) {
+  refuse_admin(id)
+  tx.must_change("delete from {access.accounts_for(lead)} where id = {id}")
+}
+
 // The account's last token stops working. `must_change` fails with 404 if no row matches.
 fn replace_token(lead: Lead, edit tx: Tx, id: Int) -> http.Response {
-  if id == access.admin_id {
-    fail error.conflict("To end the admin's token, change ADMIN_TOKEN.", code: "admin_token")
-  }
-
+  refuse_admin(id)
   token = auth.new_token()
   tx.must_change("update {access.accounts_for(lead)} set token_hash = {token.hash} where id = {id}")
   http.json_with_token(201, "token", token)
+}
+
+fn refuse_admin(id: Int) {
+  if id == access.admin_id {
+    fail error.conflict("To end the admin's token, change ADMIN_TOKEN.", code: "admin_token")
+  }
 }

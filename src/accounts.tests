@@ -6,11 +6,20 @@ import ./helpers { contents_of, lead, set_up_league, with_server }
 
 with scenarios, Keys, keys.KeyChecks = helpers.fake_keys()
 
-// Account 2 gets a new token while the request's body is still on its way.
-fn replace_token_during(request: fn() -> Reply) -> Reply {
+type Ending = replaced | removed
+
+fn end_token(id: Int, ending: Ending) {
+  match ending {
+    :replaced => expect lead().post("/accounts/{id}/token", "").status() == 201
+    :removed => expect lead().delete("/accounts/{id}").status() == 204
+  }
+}
+
+// The account's token ends while the request's body is still on its way.
+fn end_token_during(id: Int, ending: Ending, request: fn() -> Reply) -> Reply {
   (reply, _) = tasks.all(request, () => {
     scenarios.wait(100ms)
-    expect lead().post("/accounts/2/token", "").status() == 201
+    end_token(id, ending)
   })
 
   reply
@@ -19,24 +28,26 @@ fn replace_token_during(request: fn() -> Reply) -> Reply {
 test "a lead whose token is replaced can't get another with a request that's under way" {
   with_server(() => {
     bo = helpers.add_account("bo", :lead).with_slow_body(500ms)
-    expect replace_token_during(() => bo.post("/accounts/2/token", `{}`)).status() == 401
+    expect end_token_during(2, :replaced, () => bo.post("/accounts/2/token", `{}`)).status() == 401
   })
 }
 
 // This asks the server for its routes, so it covers any that are added later.
-test "no route lets a token write once it has been replaced" {
+test "no route lets a token write once it has been replaced, or its account removed" {
   with_server(() => {
     _ = set_up_league()
-    _ = helpers.add_account("bo", :lead)
+    _ = helpers.add_editor("ann")
+    ending = each(Ending.all)
     before = contents_of(2027)
     writes = scenarios.served_routes().filter(((method, _)) => method != "GET")
     expect not writes.is_empty()
 
     let_in = writes.filter(((method, pattern)) => {
-      token = lead().post("/accounts/2/token", "").text_at("token")
+      id = lead().post("/accounts", `{"name":"bo","role":"lead"}`).int_at("id")
+      token = lead().post("/accounts/{id}/token", "").text_at("token")
       bo = helpers.with_token("bo", token).with_slow_body(500ms)
       path = pattern.replace(":year", "2027").replace(":id", "2").replace(":name", "Home")
-      replace_token_during(() => bo.call(method, path, `{}`)).status() != 401
+      end_token_during(id, ending, () => bo.call(method, path, `{}`)).status() != 401
     })
 
     expect let_in == [] and contents_of(2027) == before
@@ -55,13 +66,14 @@ fn keep_draft_busy(year: Int, time: Duration) {
 
 fn all_editions() -> (Text, List<Text>) { (lead().get("/editions").body, contents_of(2027)) }
 
-test "a write that's waiting its turn isn't saved after its token has been replaced" {
+test "a write that's waiting its turn isn't saved after its token has ended" {
   with_server(() => {
     _ = set_up_league()
     bo = helpers.add_account("bo", :lead)
+    ending = each(Ending.all)
     (method, path) =
       each(("PUT", "/players/1/retirement"), ("POST", "/release?allow_unfinished=true"))
-    (_, status, when_replaced) = tasks.all(
+    (_, status, when_ended) = tasks.all(
       () => keep_draft_busy(2027, 1s),
       () => {
         scenarios.wait(200ms)
@@ -69,13 +81,13 @@ test "a write that's waiting its turn isn't saved after its token has been repla
       },
       () => {
         scenarios.wait(400ms)
-        expect lead().post("/accounts/2/token", "").status() == 201
+        end_token(2, ending)
         all_editions()
       },
     )
 
-    expect all_editions() == when_replaced
-    expect status == 200  // It came first, so the new token waited for it.
+    expect all_editions() == when_ended
+    expect status == 200  // It came first, so the end of its token waited for it.
   })
 }
 
@@ -128,9 +140,57 @@ test "a lead sees every account, and of its token only whether there is one" {
   })
 }
 
-test "only a lead sees the accounts" {
+test "only a lead sees or removes accounts" {
   with_server(() => {
-    expect helpers.add_editor("ann").get("/accounts").status() == 403
-    expect anonymous().get("/accounts").status() == 401
+    ann = helpers.add_editor("ann")
+    for (method, path) in [("GET", "/accounts"), ("DELETE", "/accounts/2")] {
+      expect ann.call(method, path, "").status() == 403
+      expect anonymous().call(method, path, "").status() == 401
+    }
+  })
+}
+
+test "a removal ends one token, leaves that account's work, and doesn't free its id" {
+  with_server(() => {
+    _ = set_up_league()
+    (bo, spare) = add_bo_and_spare()
+    expect bo.put("/editions/2027/players/1/retirement", "").status() == 200
+    edited = contents_of(2027)
+
+    end_token(2, :removed)
+    expect bo.get("/editions").status() == 401 and spare.get("/editions").status() == 200
+    end_token(3, :removed)
+    expect spare.get("/editions").status() == 401
+    expect ids_in(lead().get("/accounts")) == [1, 4] and contents_of(2027) == edited
+
+    end_token(4, :removed)
+    expect lead().post("/accounts", `{"name":"Cy","role":"editor"}`).int_at("id") > 4
+  })
+}
+
+test "the admin's account can't be removed, and an unknown or removed one isn't found" {
+  with_server(() => {
+    _ = helpers.add_editor("ann")
+    refusal = lead().delete("/accounts/1")
+    expect refusal.status() == 409 and refusal.text_at("code") == "admin_token"
+    end_token(2, :removed)
+    for id in [2, 99] {
+      expect lead().delete("/accounts/{id}").status() == 404
+      expect lead().post("/accounts/{id}/token", "").status() == 404
+    }
+
+    expect ids_in(lead().get("/accounts")) == [1]
+  })
+}
+
+test "a lead may remove themselves, and of two who remove each other at once, one stays" {
+  with_server(() => {
+    bo = helpers.add_account("bo", :lead)
+    leads = [helpers.add_account("cy", :lead), helpers.add_account("di", :lead)]
+    expect bo.delete("/accounts/2").status() == 204 and bo.get("/accounts").status() == 401
+
+    statuses = tasks.map_index(2, i => leads[i].delete("/accounts/{4 - i}").status())
+    expect statuses.sorted() == [204, 401]
+    expect ids_in(lead().get("/accounts")) == [1, if statuses[0] == 204 { 3 } else { 4 }]
   })
 }
