@@ -2,10 +2,12 @@
 """Plays a season on two copies of the built server, with editors working at the same time.
 
 It takes PROGRAM, PORT and an empty database's DATABASE_URL from the environment, and CLUBS for the
-league's size. One more club is as large as the quotas allow.
+league's size. One more club is as large as the quotas allow. After the season, it restarts drafts
+and removes accounts through one copy while they're in use through the other.
 """
-import http.client, json, os, random, subprocess, tempfile, threading, time
+import http.client, json, os, random, subprocess, tempfile, threading, time, uuid
 from concurrent.futures import ThreadPoolExecutor
+from contextlib import closing
 
 TOKEN = "a token that only this script uses"
 PORTS = [int(os.environ["PORT"]), int(os.environ["PORT"]) + 1]
@@ -18,18 +20,29 @@ local = threading.local()
 slowest = {}
 
 
+def send(connection, method, path, body, token, key):
+    headers = {"Authorization": f"Bearer {token}", "Content-Type": "application/json",
+               "Idempotency-Key": key or str(uuid.uuid4())}
+    connection.request(method, path, None if body is None else json.dumps(body), headers)
+    reply = connection.getresponse()
+    text = reply.read()
+    return reply.status, json.loads(text) if text else None
+
+
+def through(copy, method, path, body=None, token=TOKEN, key=None):
+    with closing(http.client.HTTPConnection("127.0.0.1", PORTS[copy], timeout=120)) as connection:
+        return send(connection, method, path, body, token, key)
+
+
 def call(method, path, body=None, expect=(200, 201, 204)):
     if not hasattr(local, "connection"):
         local.connection = http.client.HTTPConnection("127.0.0.1", random.choice(PORTS), timeout=120)
     began = time.monotonic()
-    local.connection.request(method, path, None if body is None else json.dumps(body),
-                             {"Authorization": f"Bearer {TOKEN}", "Content-Type": "application/json"})
-    reply = local.connection.getresponse()
-    text = reply.read()
-    assert reply.status in expect, (method, path, reply.status, text)
+    status, reply = send(local.connection, method, path, body, TOKEN, None)
+    assert status in expect, (method, path, status, reply)
     route = method + " " + "/".join(part for part in path.split("?")[0].split("/") if not part[:1].isdigit())
     slowest[route] = max(slowest.get(route, 0), time.monotonic() - began)
-    return json.loads(text) if text else None
+    return reply
 
 
 def in_parallel(work, items):
@@ -120,6 +133,53 @@ def season():
     assert checked_sheets(2027, teams) == released
 
 
+def add_account(role):
+    account = call("POST", "/accounts", {"name": "A" * 100, "role": role})["id"]
+    return account, call("POST", f"/accounts/{account}/token")["token"]
+
+
+def sign(copy, name, token, key=None):
+    details = {"name": name, "positions": ["striker"], "rating": 84}
+    return through(copy, "POST", "/editions/2028/players", details, token, key)[0]
+
+
+def signings():
+    return [each["name"] for each in call("GET", "/editions/2028/players?name=Signing")["items"]]
+
+
+def restart_draft():
+    assert through(1, "DELETE", "/editions/2028")[0] == 204
+    assert through(1, "POST", "/editions", {"year": 2028}, key="s1")[0] == 201
+
+
+def restarts():
+    _, editor = add_account("editor")
+    assert through(0, "POST", "/editions", {"year": 2028}, key="s1")[0] == 201
+    assert sign(0, "Signing Ivo", editor, "p1") == 201
+    restart_draft()
+    assert sign(0, "Signing Teo", editor, "p1") == 201
+    assert signings() == ["Signing Teo"]
+
+
+def removals():
+    account, editor = add_account("editor")
+
+    def remove_or_keep_signing(at):
+        if at == 0:
+            time.sleep(0.1)
+            assert through(1, "DELETE", f"/accounts/{account}")[0] == 204
+            return signings()
+        statuses = [sign(0, "Signing Max", editor) for _ in range(50)]
+        assert statuses == sorted(statuses) and set(statuses) <= {201, 401}, statuses
+
+    assert in_parallel(remove_or_keep_signing, range(6))[0] == signings()
+
+    ids, tokens = zip(add_account("lead"), add_account("lead"))
+    statuses = in_parallel(lambda at: through(at, "DELETE", f"/accounts/{ids[1 - at]}", token=tokens[at])[0], [0, 1])
+    assert sorted(statuses) == [204, 401], statuses
+    assert [each["id"] for each in pages("/accounts") if each["role"] == "lead"] == [1, ids[statuses.index(204)]]
+
+
 def wait_until_up(port):
     for _ in range(600):
         try:
@@ -140,6 +200,8 @@ with tempfile.TemporaryFile("w+") as log:
         for port in PORTS:
             wait_until_up(port)
         season()
+        restarts()
+        removals()
     except BaseException:
         log.seek(0)
         print(*log.readlines()[-20:], sep="")
