@@ -31,7 +31,7 @@ None.
 - A player has no nationality, so any national side may call them up. A move takes them out of their last team of that kind.
 - A new team has no formation. Real players are never deleted: a retired one stays in later editions, marked as retired, and a disbanded team's stay without that team.
 - Players and teams keep their ids from year to year. A discarded draft's player ids are used again.
-- An `Idempotency-Key` belongs to the account that sent it, and is remembered for a day. Until then a retry gets the first reply, and a different request under that key gets 409, whatever its route.
+- An `Idempotency-Key` belongs to the account that sent it, and is remembered for a day. Until then a retry gets the first reply, and a different request under that key gets 409, whatever its route. An edit's edition is looked at first: if that refuses it, a retry of one that's saved gets 409 `already_done`, and any other gets the refusal.
 - A discard frees the keys of the request that started the draft and of every edit to it, whoever sent them. Its own key stays, and so do those used for accounts.
 - A key that was used in a released edition isn't freed, so in the next it's refused with 409 until its day is over.
 - There's one draft at a time, so "last year" never shifts under a report. Its year is later than the last edition's, though not always the next.

@@ -29,7 +29,7 @@ It listens on 127.0.0.1:8080, unless `HOST` and `PORT` say otherwise. Several co
 When you upgrade from a build whose discards kept their keys, stop its copies first. It didn't record what each `Idempotency-Key` was for, so its last day's keys all go with the open draft, or at once if there's none. Two kinds stay for the rest of their day: one that added an account which has had no token yet, and any of a lead's that got 204. That may be a discard's, but if it's an edit's, a retry in a new draft still gets its old reply.
 
 ## The API
-Every request but `GET /healthz` needs a bearer token. A list comes as `{"items", "next"}`: pass `next` as `?after=` for the following page, and `?limit=` for shorter ones. A write that's retried with the same `Idempotency-Key` header is done once. An error is `{"error"}`, with a `code` if a rule refused the request.
+Every request but `GET /healthz` needs a bearer token. A list comes as `{"items", "next"}`: pass `next` as `?after=` for the following page, and `?limit=` for shorter ones. A write that's retried with the same `Idempotency-Key` header is done once, unless its draft has been discarded since, which makes the key new. An error is `{"error"}`, with a `code` if a rule refused the request.
 
 | For leads only | |
 |-|-|
@@ -39,7 +39,7 @@ Every request but `GET /healthz` needs a bearer token. A list comes as `{"items"
 | `POST /accounts/:id/token` | Gives the account a new token, and ends its last. It refuses account 1, whose token is `ADMIN_TOKEN`. To end that, change the setting and restart each copy |
 | `POST /editions` | `{year}`. Starts a draft, as a copy of the latest edition |
 | `POST /editions/:year/release` | If any team is on the placeholder list, it needs `?allow_unfinished=true` |
-| `DELETE /editions/:year` | Discards a draft |
+| `DELETE /editions/:year` | Discards a draft, and frees the keys of its start and its edits |
 
 Editors and leads can read `GET /editions` and `GET /editions/:year`, and use the routes below. Those marked † reply with the repairs that they made.
 
@@ -70,7 +70,8 @@ A rating is 1 to 99. The positions are those in the example, `defensive_midfield
 - Joining or leaving a club saves only teams that the database said were clubs, and a national side's moves save only national sides. Those two lookups are only tested.
 - Saving a team writes only through tables that are narrowed to that team and year, apart from the counter of player ids. That the four narrowing conditions in src/access.stet are right is only tested.
 - Every route but `GET /healthz` needs a sign-in. Those that manage accounts, or start, release or discard an edition, need a staff role. That only a lead has one is only tested, as is finding a token's account and role.
-- A route saves nothing until the same transaction has checked its token again. That this check refuses a replaced token, and holds off a replacement until the commit, is only tested.
+- A route saves nothing until the same transaction has checked its token again. That this check refuses a token that was replaced or whose account was removed, and holds off either until the commit, is only tested.
+- Starting an edition locks the new draft, as an edit does. That this ties the request's key to the draft is only tested.
 
 **Proved,** of an entry in a report. Finding the teams and players to list is SQL, and is only tested, as are the entries of teams that were added or removed.
 - The comparison of two versions of a team lists a new name, and just the players, formations, slots and duties that differ, each slot and duty as it was and as it is. Each player has their own name, and is marked if they're a placeholder.
@@ -91,6 +92,10 @@ The database doesn't stop another program from putting a placeholder in two squa
 - That several holes at once get as many real players as possible, with the highest total rating. This is compared with trying every choice.
 - That a valid edit is accepted, a new edition is an exact copy, and the reports are complete. Random seasons with every kind of edit are compared with a plain model, and so are the three reports, in full, after each step.
 - That a transfer, a retirement, a change of positions or a copy is done whole or not at all. The first three are tried with a crash at each point. Other faults, such as lost replies, are sampled for a transfer, a retirement and a copy.
+- That a discard frees its draft's keys and no others, and that a retry is saved once in each draft. Every kind of edit is tried, and random orders of requests are compared with a plain model. This relies on a trigger on the library's table of keys, so run those tests after upgrading Stet.
+- That the list of accounts is complete, and shows no token or hash.
 - That editors can work at the same time, and that a token is in no row, no line of the log and no reply but its first.
 
-test/season.py plays a season on two copies of the built server, and slow/full_size.sh does so with 20,000 players and 800 teams. At that size, starting an edition took about 4 s, discarding one 3 s, and every other request under 0.2 s. On a slower machine, those were 10 s, 8 s and under 1 s.
+test/season.py plays a season on two copies of the built server, and slow/full_size.sh does so with 20,000 players and 800 teams. At that size, starting an edition took about 4 s, discarding one 4 s, and every other request under 0.5 s. On a slower machine, those were 10 s, 8 s and under 1 s.
+
+Reads can wait while many edits are queued behind a discard, since each of those edits holds one of the server's connections to the database.
