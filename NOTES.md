@@ -14,12 +14,20 @@ None.
 8. An account has at most one token. Once its replacement or the account's removal has been answered, nothing more is saved with it.
 9. An edit never gets the reply of one made to a discarded draft, and a retry is never saved twice in one draft, for the day that its key lasts.
 10. The list of accounts shows every account that can sign in, and never a token or its hash.
+11. A transfer window, or its undo, is saved whole or not at all, and the order of its moves makes no difference to any roster.
+12. A preview changes nothing, and shows just what saving would do.
+13. An undo restores exactly what its window changed, and never overwrites later work.
 
 ## Other rules that a user would notice
 - The sport is football, so a lineup has eleven slots, of which one is the goalkeeper's.
 - The captaincy and the duties belong to each formation, so that whoever takes a penalty is on the pitch.
 - A repair moves no starter, and only promotes reserves. So a starting right back who could cover at center back stays put, and a placeholder plays there while a second right back is on the bench. Saving the formation afresh mends that.
-- Reversing a move doesn't reverse its repairs. A player who returns is a reserve, and whoever took their slot and duties keeps them. A placeholder that's needed again is a new one, so the teams' report shows one placeholder replacing another.
+- Reversing a move by another move doesn't reverse its repairs, as undoing a window does. A player who returns is a reserve, and whoever took their slot and duties keeps them. A placeholder that's needed again is a new one, so the teams' report shows one placeholder replacing another.
+- In a window, all the squads change first, and then each team that changed is repaired once, in order of id, which is also how new placeholders are numbered. So signings compete with reserves for the holes, and a full squad can sign as many as it loses.
+- A window's move counts toward `moved_twice` and `move_count` even if it changes nothing, and toward `moved_twice` even if it's bad for another reason. A `team_id` of null gets 400, whatever the action. Windows may share a name.
+- An undo looks at how things stand, and not at the edits since. So a change that has been put back doesn't stop it, and nor does an edit to a player or a team that the window named but didn't change.
+- An undo frees no id and no key: a retry of the window that it undid gets the first reply, and saves nothing. A window's id is never used again, even in another draft.
+- A preview ignores its `Idempotency-Key`, and reserves nothing. Any edit before the save can change the outcome, or the new placeholders' ids.
 - An inherited duty stays when someone better signs. So the first real player to join a lineup of placeholders keeps the captaincy and the kicks.
 - A reserve is any real member of the squad who isn't in that lineup. Equal ratings go to the player who was entered first.
 - With several holes at once, as in a new formation, a versatile reserve takes the hole that nobody else can, even if they're the best for another.
