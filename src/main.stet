@@ -23,9 +23,9 @@ import ./unfinished
 // Nothing is saved unless the same transaction has checked the caller's token, and holds it.
 claim before db.Db.write inside db.change { access.hold_token returned _ }
 
-// Only `update_team` and the copy of an edition write a squad's or a lineup's rows. Deleting a team
-// or an edition also removes them, by cascade.
-claim never uses access.Draft.team except [roster.update_team]
+// Only `update_team`, `save_teams` and the copy of an edition write a squad's or a lineup's rows.
+// Deleting a team or an edition also removes them, by cascade.
+claim never uses access.Draft.team except [roster.update_team, roster.save_teams]
 claim never uses access.Draft.members except [roster.copy_from]
 claim never uses access.Draft.formations except [roster.copy_from]
 claim never uses access.Draft.slots except [roster.copy_from]

@@ -101,8 +101,9 @@ fn load_formations(edit tx: Tx, year: Int, team_id: Int) -> Map<Text, Formation>
   })
 }
 
-// The one way to change a squad or a formation: it repairs whatever `change` leaves, and saves
-// that. `change` also gets the next free player id. Returns the team as it was, and as it is now.
+// The one way to change a squad or a formation, for one team: it repairs whatever `change` leaves,
+// and saves that. `change` also gets the next free player id. Returns the team as it was, and as it
+// is now.
 pub fn update_team(
   edit tx: Tx,
   draft: Draft,
@@ -115,15 +116,63 @@ pub fn update_team(
 
   before = error.found(load_team(edit tx, draft.year, id))
   first_id = access.next_player_id(edit tx, draft.year)
-  if before.squad.any((member_id, _) => member_id >= first_id) { panic("the next id is taken") }
-
-  var after = before, next_id = first_id
-  change(edit after, edit next_id)
-  after.repair(edit next_id)
+  var next_id = first_id
+  after = revised(before, edit next_id, change)
 
   save_team(edit tx, draft.team(id), before, after)
   if next_id != first_id { access.set_next_player_id(edit tx, draft, next_id) }
   (before, after)
+}
+
+fn revised(
+  before: Team,
+  edit next_id: Int,
+  change: fn(edit Team, edit Int) fails error.Error,
+) -> Team {
+  claim if succeeds { result.is_sound() }
+
+  if before.squad.any((member_id, _) => member_id >= next_id) { panic("the next id is taken") }
+  var after = before
+  change(edit after, edit next_id)
+  after.repair(edit next_id)
+  after
+}
+
+pub type Revision { pub readonly before: Team, pub readonly after: Team }
+  claim @after.is_sound()
+
+// Teams that have been changed and repaired, but not saved.
+pub type Batch { pub readonly teams: List<Revision>, next_id: Int }
+
+// With `save_teams`, this is `update_team` for several teams that change together. New placeholders
+// are numbered in the order of `ids`.
+pub fn revise_teams(
+  edit tx: Tx,
+  draft: Draft,
+  ids: [Int],
+  change: fn(edit Team) fails error.Error,
+) -> Batch {
+  var teams = List<Revision>(), next_id = access.next_player_id(edit tx, draft.year)
+  for id in ids {
+    before = error.found(load_team(edit tx, draft.year, id))
+    after = revised(before, edit next_id, (edited, _) => change(edit edited))
+    teams.push(Revision { before, after })
+  }
+
+  Batch { teams, next_id }
+}
+
+// The database allows a player one club at a time, so everyone leaves before anyone joins.
+pub fn save_teams(edit tx: Tx, draft: Draft, batch: Batch) {
+  for each in batch.teams {
+    delete_old_rows(edit tx, draft.team(each.before.id), each.before, each.after)
+  }
+
+  for each in batch.teams {
+    insert_new_rows(edit tx, draft.team(each.before.id), each.before, each.after)
+  }
+
+  access.set_next_player_id(edit tx, draft, batch.next_id)
 }
 
 // Writes only what differs.
@@ -135,6 +184,13 @@ fn save_team(edit tx: Tx, rows: TeamDraft, before: Team, after: Team) {
     TeamDraft.slots,
     TeamDraft.placeholders,
   ]
+
+  delete_old_rows(edit tx, rows, before, after)
+  insert_new_rows(edit tx, rows, before, after)
+}
+
+fn delete_old_rows(edit tx: Tx, rows: TeamDraft, before: Team, after: Team) {
+  proved require after.is_sound()
 
   for name, saved in before.formations {
     if after.formations.get(name) == some(saved) { continue }
@@ -148,6 +204,10 @@ fn save_team(edit tx: Tx, rows: TeamDraft, before: Team, after: Team) {
       tx.must_change("delete from {rows.placeholders()} where id = {id}")
     }
   }
+}
+
+fn insert_new_rows(edit tx: Tx, rows: TeamDraft, before: Team, after: Team) {
+  proved require after.is_sound()
 
   for id, member in after.squad {
     if before.squad.has(id) { continue }
