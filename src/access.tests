@@ -82,3 +82,15 @@ test "a club can't delete a placeholder that's also in a national side" {
     expect sheet(2027, league.nation).body == national_side
   })
 }
+
+test "a body that's too large gets 413, from a caller who's admitted before it's read" {
+  with_server(() => {
+    _ = start_edition(2027)
+    padding = " ".repeat(70_000)
+    for client in [lead(), helpers.add_account("bo", :lead)] {
+      team = `{"name":"Rovers","kind":"club"}`
+      expect client.post("/editions/2027/teams", team + padding).status() == 413
+      expect client.post("/accounts", `{"name":"Ana","role":"editor"}` + padding).status() == 413
+    }
+  })
+}
