@@ -19,6 +19,7 @@ import ./roster
 import ./since_last_year
 import ./teams
 import ./unfinished
+import ./windows
 
 // Nothing is saved unless the same transaction has checked the caller's token, and holds it.
 claim before db.Db.write inside db.change { access.hold_token returned _ }
@@ -41,6 +42,7 @@ fn add_routes(edit router: http.Router<Login>) {
   teams.add_routes(edit router)
   formations.add_routes(edit router)
   moves.add_routes(edit router)
+  windows.add_routes(edit router)
   unfinished.add_routes(edit router)
   since_last_year.add_routes(edit router)
   router.health("/healthz", () => true)

@@ -20,7 +20,11 @@ pub fn add_routes(edit router: http.Router<Login>) {
   router.change("DELETE /editions/:year/players/:id/retirement", come_back)
 }
 
-const max_real_players = 200
+pub const max_real_players = 200
+
+pub fn squad_full() -> error.Error {
+  error.conflict("A squad can have {max_real_players} real players.", code: "squad_full")
+}
 
 // It says what a request did at the time, so a retry may see it even if its rows are gone.
 pub data Repairs is Json { teams: List<TeamChange> }
@@ -106,10 +110,7 @@ fn leave(edit tx: Tx, draft: Draft, team_id: Int, id: Int) -> TeamChange {
 
 fn join(edit tx: Tx, draft: Draft, team_id: Int, id: Int, newcomer: Player) -> TeamChange {
   (before, after) = roster.update_team(edit tx, draft, team_id, (edited, _) => {
-    if edited.squad.count((_, member) => not member.is_placeholder) >= max_real_players {
-      fail error.conflict("A squad can have {max_real_players} real players.", code: "squad_full")
-    }
-
+    if edited.real_player_count() >= max_real_players { fail squad_full() }
     edited.squad[id] = newcomer
   })
 

@@ -230,7 +230,8 @@ test "every edit is saved once in each draft that it's sent to" {
       .filter(((method, pattern)) => method != "GET" and pattern.starts_with("/editions/:year/"))
 
     listed = edits().map(((method, pattern, _)) => (method, "/editions/:year{pattern}"))
-    expect served.filter(route => not listed.has(route)) == [("POST", "/editions/:year/release")]
+    expect served.filter(route => not listed.has(route))
+      == [("POST", "/editions/:year/release"), ("POST", "/editions/:year/windows/preview")]
 
     _ = set_up_league()
     _ = release_edition(2027)

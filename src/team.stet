@@ -17,6 +17,10 @@ pub data Team {
   formations: Map<Text, Formation> = Map(),
 }
 
+pub fn Team.real_player_count(self) -> Int {
+  @squad.count((_, member) => not member.is_placeholder)
+}
+
 pub spec fn Team.is_sound(self) -> Bool {
   every _, saved in @formations { saved.is_sound(@squad) }
 }

@@ -1,0 +1,86 @@
+// The routes for an edition's transfer windows.
+import error
+import json { Json }
+import sql { Row }
+import server/db { Tx }
+import server/http
+import server/verbs { Verbs }
+import ./access { Draft, Login }
+import ./changes { TeamChange }
+import ./moves { Repairs }
+import ./player { Name }
+import ./players
+import ./roster { Batch }
+import ./team { Kind }
+import ./window { Move, Person, Problem, Shift }
+
+pub fn add_routes(edit router: http.Router<Login>) {
+  // A window can change every team of an edition. The body has 400 bytes for each move.
+  options = http.Options { max_body: 4 << 20, time_limit: 5m }
+  router.with(options, large => large.with_errors(list_problems, group => {
+    group.change("POST /editions/:year/windows/preview", preview, key: :ignored)
+  }))
+}
+
+// The database can't store a NUL, and a preview has to refuse whatever saving would.
+type WindowName = Name where not it.has('\0'), "can't have a NUL"
+type Moves = List<Move> where 1 <= it.size <= 10_000, "needs 1 to 10,000 moves"
+
+data NewWindow is Json { name: WindowName, moves: Moves }
+
+fn preview(draft: Draft, edit tx: Tx, new: NewWindow) -> Repairs {
+  Repairs { teams: changes_in(plan(edit tx, draft, new.moves).batch) }
+}
+
+data Plan { shifts: List<Shift>, batch: Batch }
+
+// Works out all that the moves do, or refuses them, and saves nothing.
+fn plan(edit tx: Tx, draft: Draft, asked: [Move]) -> Plan {
+  people = find_people(edit tx, draft, asked.map(move => move.player_id))
+  kinds = find_kinds(edit tx, draft, asked.filter_map(move => move.team_id))
+  problems = window.problems(asked, people, kinds)
+  if not problems.is_empty() { fail bad_moves(problems) }
+
+  shifts = window.shifts(asked, people)
+  batch = roster.revise_teams(edit tx, draft, window.changed_teams(shifts), edited => {
+    window.move_players(edit edited, shifts)
+    if edited.real_player_count() > moves.max_real_players { fail moves.squad_full() }
+  })
+
+  Plan { shifts, batch }
+}
+
+fn changes_in(batch: Batch) -> List<TeamChange> {
+  batch.teams.map(each => changes.between(each.before, each.after))
+}
+
+// In order of id, so that nothing that follows depends on the order of the moves.
+fn find_people(edit tx: Tx, draft: Draft, ids: [Int]) -> Map<Int, Person> {
+  found = tx.all<Person>(
+    "select * from {players.profiles(draft.year)} profile where id = any({ids}) order by id"
+  )
+
+  Map.of(found, person => (person.id, person))
+}
+
+data TeamKind is Row { id: Int, kind: Kind }
+
+fn find_kinds(edit tx: Tx, draft: Draft, ids: [Int]) -> Map<Int, Kind> {
+  found = tx.all<TeamKind>("select id, kind from {draft.teams()} where id = any({ids})")
+  Map.of(found, each => (each.id, each.kind))
+}
+
+// ## Bad moves
+// The library's error body has no room for a list, so the problems travel as an attachment.
+
+fn bad_moves(problems: [Problem]) -> error.Error {
+  refusal = error.new(422, "Some of the moves can't be made.", code: "bad_moves")
+  error.with_attachment(refusal, "problems", json.encode(problems).into_bytes())
+}
+
+fn list_problems(_: http.Request, refusal: error.Error) -> http.Response {
+  [("problems", attached)] = refusal.attachments() else fail copy refusal
+  problems = attached.utf8() else panic("it's JSON")
+  body = json.object().put("error", refusal.public_message()).put("code", refusal.code)
+  http.json(refusal.status, body.raw("problems", problems).finish())
+}

@@ -1,0 +1,126 @@
+import keys
+import server/scenarios { Reply, TestClient }
+import server/test_db
+import ./helpers { add_editor, contents_of, lead, lineup_of, with_server }
+import ./window_league {
+  ask, five_moves, gus, has_no_changes, ivo, jon, kit, leo, maxi, ned, norland, preview_window,
+  profile, rovers, set_up, teams_in, the_swap, united, window_of,
+}
+
+with scenarios, Keys, keys.KeyChecks = helpers.fake_keys()
+
+fn keyed(key: Str) -> TestClient { lead().with_header("idempotency-key", key) }
+
+// Who a reply says has joined and left a team, and who has each slot and duty that changed.
+data Gist {
+  id: Int,
+  joined: List<Int>,
+  left: List<Int>,
+  slots: List<(Int, Int)>,
+  duties: List<Int>,
+}
+
+fn gist_of(reply: Reply) -> List<Gist> {
+  teams_in(reply).map(change => Gist {
+    id: change.id,
+    joined: change.joined.map(who => who.id),
+    left: change.left.map(who => who.id),
+    slots: change.formations.flat_map(
+      saved => saved.slots.map(it => (it.slot, it.after?.player.id else panic("it's filled")))
+    ),
+    duties: change.formations.flat_map(saved => saved.duties.filter_map(it => it.after?.id)),
+  })
+}
+
+// The league's last placeholder has the id 33.
+fn expect_five_moves(reply: Reply) {
+  stand_in = lineup_of(2027, united, "Home")[0]
+  expect gist_of(reply) == [
+    Gist {
+      id: rovers,
+      joined: [34],
+      left: [gus, ivo],
+      slots: [(0, 34), (9, kit)],
+      duties: [jon, jon, jon, jon],
+    },
+    Gist {
+      id: united,
+      joined: [ned, 35],
+      left: [maxi, stand_in],
+      slots: [(0, ned), (10, 35)],
+      duties: [],
+    },
+    Gist {
+      id: norland,
+      joined: [jon],
+      left: [ivo],
+      slots: [(9, jon)],
+      duties: [leo, leo, leo, leo],
+    },
+  ]
+
+  expect teams_in(reply).flat_map(change => change.joined.map(who => who.is_placeholder))
+    == [true, false, true, false]
+}
+
+test "a preview shows the repairs, and changes no row" {
+  with_server(() => {
+    set_up()
+    rows = test_db.read_rows()
+    reply = preview_window(five_moves(), keyed("w1"))
+    expect reply.status() == 200
+    expect_five_moves(reply)
+    expect has_no_changes() and test_db.read_rows() == rows
+  })
+}
+
+test "every bad move is listed, with its first fault" {
+  with_server(() => {
+    set_up()
+    expect lead().put("/editions/2028/players/{ned}/retirement", "").status() == 200
+    asks = [
+      ask("transfer", kit, united),
+      ask("transfer", 999, united),
+      ask("retire", lineup_of(2028, rovers, "Home")[1]),
+      ask("transfer", jon, norland),
+      ask("retire", maxi),
+      ask("call_up", maxi, norland),
+      ask("transfer", ned, rovers),
+    ]
+
+    for reply in [preview_window(asks)] {
+      expect reply.status() == 422 and reply.text_at("code") == "bad_moves"
+      expect reply.json_at("problems")
+        == `[{"move":1,"code":"no_such_player"},{"move":2,"code":"placeholder"},`
+          + `{"move":3,"code":"no_such_team"},{"move":4,"code":"moved_twice"},`
+          + `{"move":5,"code":"moved_twice"},{"move":6,"code":"retired"}]`
+    }
+
+    expect profile(kit).int_at("club_id") == rovers
+  })
+}
+
+test "a window of any other form gets 400" {
+  with_server(() => {
+    set_up()
+    for body in [
+      window_of([]),
+      window_of(List.filled(10_001, ask("transfer", kit, united))),
+      window_of([ask("transfer", kit)]),
+      window_of([ask("retire", kit, rovers)]),
+      window_of([ask("loan", kit, united)]),
+      window_of(the_swap(), name: " "),
+      window_of(the_swap(), name: "é".repeat(101)),
+      window_of(the_swap(), name: "Sum\0mer"),
+      `{"moves":[{"player_id":4,"action":"retire"}]}`,
+      `{"name":"Summer","moves":[{"player_id":4,"action":"retire","fee":1}]}`,
+    ] {
+      for path in ["windows/preview"] {
+        expect lead().post("/editions/2028/{path}", body).status() == 400
+      }
+    }
+
+    most = List.filled(10_000, ask("transfer", kit, united))
+    expect preview_window(most).int_at("problems.size") == 10_000
+  })
+}
