@@ -232,6 +232,16 @@ Slots is tables.Shared {
 pub fn slots(year: Int) -> sql.Rows<Slots> { Slots.rows().where("year = {year}").read_only() }
 pub fn Draft.slots(self) -> Writable<Slots> { Slots.rows().restrict_to("year = {@year}") }
 
+pub type Windows {}
+
+Windows is tables.Shared {
+  name = "transfer_window"
+  fixed = ["year", "id"]
+}
+
+pub fn windows(year: Int) -> sql.Rows<Windows> { Windows.rows().where("year = {year}").read_only() }
+pub fn Draft.windows(self) -> Writable<Windows> { Windows.rows().restrict_to("year = {@year}") }
+
 // ## One team's rows
 // A statement that's given these can't reach another team, whatever its own conditions say.
 

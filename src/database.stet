@@ -219,5 +219,19 @@ pub Migrations is db.Schema {
         delete from acted_once where (who, key) in (table earlier) and not exists (table draft)
         """,
     ),
+    db.step(
+      "create_transfer_window",
+      """
+        create table transfer_window (
+          year bigint not null references edition on delete cascade,
+          id bigserial,
+          name text not null,
+          move_count bigint not null,
+          primary key (year, id))
+        """,
+    ),
+    db_rules.on_insert("transfer_window_added_to_draft", "transfer_window", added_to_draft),
+    db_rules.on_update("transfer_window_changed_in_draft", "transfer_window", changed_in_draft),
+    db_rules.on_delete("transfer_window_removed_from_draft", "transfer_window", removed_from_draft),
   ]
 }

@@ -9,6 +9,7 @@ import ./helpers {
   with_token,
 }
 import ./main
+import ./window_league
 
 with scenarios, Keys, keys.KeyChecks = helpers.fake_keys()
 
@@ -138,6 +139,9 @@ const release_rules: List<(Str, Sql)> = [
   ("slot_added_to_draft", add_formation),
   ("slot_changed_in_draft", "update slot set player_id = 3 where player_id = 2"),
   ("slot_removed_from_draft", replace_slot),
+  ("transfer_window_added_to_draft", "insert into transfer_window values (2027, 9, 'Winter', 1)"),
+  ("transfer_window_changed_in_draft", "update transfer_window set name = 'Winter'"),
+  ("transfer_window_removed_from_draft", "delete from transfer_window"),
   ("released_edition_is_final", "update edition set released_at = null"),
   ("released_edition_is_kept", "delete from edition"),
 ]
@@ -157,9 +161,16 @@ fn keep_only(rule: Str) {
   expect refusal_of("call keep_only({rule})") is none
 }
 
+// The window changes nothing.
+fn set_up_every_table() {
+  league = set_up_league()
+  body = window_league.window_of([window_league.ask("transfer", league.star, league.rovers)])
+  expect lead().post("/editions/2027/windows", body).status() == 201
+}
+
 test "a draft accepts each write that a released edition refuses" {
   with_server(() => {
-    _ = set_up_league()
+    set_up_every_table()
     (_, statement) = each(release_rules)
     expect refusal_of(statement) is none
   })
@@ -167,7 +178,7 @@ test "a draft accepts each write that a released edition refuses" {
 
 test "a released edition's rows can't be written, and each rule refuses that by itself" {
   with_server(() => {
-    _ = set_up_league()
+    set_up_every_table()
     _ = release_edition(2027)
     released = contents_of(2027)
     (rule, statement) = each(release_rules)
@@ -201,7 +212,7 @@ test "every table of an edition's rows has its three rules" {
 
 test "a released edition's rows can't be truncated, or moved to or from a draft" {
   with_server(() => {
-    _ = set_up_league()
+    set_up_every_table()
     _ = add_player(2027, 50, [:striker])
     _ = (release_edition(2027), start_edition(2028))
     expect refusal_of("delete from player where year = 2028 and name = 'Rated 50'") is none
@@ -217,7 +228,9 @@ test "a released edition's rows can't be truncated, or moved to or from a draft"
       expect refusal_of(statement) is some(why) and why.contains("player_changed_in_draft")
     }
 
-    tables: [Literal] = ["edition", "player", "team", "member", "formation", "slot"]
+    tables: [Literal] = [
+      "edition", "player", "team", "member", "formation", "slot", "transfer_window",
+    ]
     for name in tables {
       expect refusal_of("truncate {Sql.name(name)} cascade") is not none
     }

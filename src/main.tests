@@ -90,7 +90,7 @@ test "a stranger can read nothing, and an editor can't do a lead's work" {
     ann = add_editor("ann")
     for path in [
       "", "/players", "/players/1", "/teams", "/teams/1", "/placeholders", "/changes/players",
-      "/changes/teams",
+      "/changes/teams", "/windows",
     ] {
       expect anonymous().get("/editions/2027{path}").status() == 401
       expect ann.get("/editions/2027{path}").status() == 200

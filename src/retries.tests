@@ -207,6 +207,7 @@ test "an import from before keys went with their draft is freed by its discard" 
 // Each suits the league, in this order.
 fn edits() -> List<(Text, Text, Text)> {
   [
+    ("POST", "/windows", `{"name":"Summer","moves":[{"player_id":3,"action":"retire"}]}`),
     ("POST", "/players", striker("Ivo Brandt")),
     ("PATCH", "/players/:id", `{"rating":50}`),
     ("PUT", "/players/:id/club", `{"team_id":2}`),

@@ -84,6 +84,17 @@ pub fn window_of(asks: [Ask], name: Str = "Summer") -> Text {
   json.object().put("name", name).put("moves", asks).finish()
 }
 
+pub fn save_window(asks: [Ask], client: TestClient = lead()) -> Reply {
+  client.post("/editions/2028/windows", window_of(asks))
+}
+
+pub data Listed { id: Int, name: Text, move_count: Int }
+pub Listed is Json
+
+pub fn windows_of(year: Int) -> List<Listed> {
+  reports.all_pages<Listed>("/editions/{year}/windows")
+}
+
 pub fn preview_window(asks: [Ask], client: TestClient = lead()) -> Reply {
   client.post("/editions/2028/windows/preview", window_of(asks))
 }

@@ -2,10 +2,13 @@
 import error
 import json { Json }
 import sql { Row }
-import server/db { Tx }
-import server/http
+import server/db { Page, Tx }
+import server/http { Created }
+import server/owned
+import server/row
+import server/row_ids
 import server/verbs { Verbs }
-import ./access { Draft, Login }
+import ./access { Draft, Login, Viewed }
 import ./changes { TeamChange }
 import ./moves { Repairs }
 import ./player { Name }
@@ -15,11 +18,20 @@ import ./team { Kind }
 import ./window { Move, Person, Problem, Shift }
 
 pub fn add_routes(edit router: http.Router<Login>) {
+  router.query("GET /editions/:year/windows", list)
+
   // A window can change every team of an edition. The body has 400 bytes for each move.
   options = http.Options { max_body: 4 << 20, time_limit: 5m }
   router.with(options, large => large.with_errors(list_problems, group => {
+    group.change("POST /editions/:year/windows", save)
     group.change("POST /editions/:year/windows/preview", preview, key: :ignored)
   }))
+}
+
+data Summary is Json, Row { id: Int, name: Text, move_count: Int }
+
+fn list(edition: Viewed, edit tx: Tx, paging: owned.Wanted<500>) -> Page<Summary> {
+  tx.page<Summary>(access.windows(edition.year), "id", paging.page())
 }
 
 // The database can't store a NUL, and a preview has to refuse whatever saving would.
@@ -27,6 +39,21 @@ type WindowName = Name where not it.has('\0'), "can't have a NUL"
 type Moves = List<Move> where 1 <= it.size <= 10_000, "needs 1 to 10,000 moves"
 
 data NewWindow is Json { name: WindowName, moves: Moves }
+
+// As with Repairs, a retry may see this even if its rows are gone.
+data Saved is Json { id: Int, teams: List<TeamChange> }
+Saved is row_ids.Searchable { skip teams }
+
+fn save(draft: Draft, edit tx: Tx, new: NewWindow) -> Created<Saved> {
+  planned = plan(edit tx, draft, new.moves)
+  carry_out(edit tx, draft, planned)
+  id = row.required(tx.execute_one<Int>("""
+    insert into {draft.windows()} (year, name, move_count)
+    values ({draft.year}, {new.name}, {new.moves.size}) returning id
+    """))
+
+  Created(Saved { id, teams: changes_in(planned.batch) })
+}
 
 fn preview(draft: Draft, edit tx: Tx, new: NewWindow) -> Repairs {
   Repairs { teams: changes_in(plan(edit tx, draft, new.moves).batch) }
@@ -48,6 +75,15 @@ fn plan(edit tx: Tx, draft: Draft, asked: [Move]) -> Plan {
   })
 
   Plan { shifts, batch }
+}
+
+fn carry_out(edit tx: Tx, draft: Draft, planned: Plan) {
+  roster.save_teams(edit tx, draft, planned.batch)
+  for shift in planned.shifts {
+    if shift.after.is_retired != shift.before.is_retired {
+      roster.set_retired(edit tx, draft, shift.id, shift.after.is_retired)
+    }
+  }
 }
 
 fn changes_in(batch: Batch) -> List<TeamChange> {

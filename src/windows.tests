@@ -1,10 +1,10 @@
 import keys
 import server/scenarios { Reply, TestClient }
 import server/test_db
-import ./helpers { add_editor, contents_of, lead, lineup_of, with_server }
+import ./helpers { add_editor, contents_of, lead, lineup_of, sheet, start_edition, with_server }
 import ./window_league {
   ask, five_moves, gus, has_no_changes, ivo, jon, kit, leo, maxi, ned, norland, preview_window,
-  profile, rovers, set_up, teams_in, the_swap, united, window_of,
+  profile, rovers, set_up, teams_in, the_swap, united, window_of, Listed, save_window, windows_of,
 }
 
 with scenarios, Keys, keys.KeyChecks = helpers.fake_keys()
@@ -63,14 +63,63 @@ fn expect_five_moves(reply: Reply) {
     == [true, false, true, false]
 }
 
-test "a preview shows the repairs, and changes no row" {
+fn expect_swapped(reply: Reply) {
+  expect gist_of(reply) == [
+    Gist {
+      id: rovers,
+      joined: [leo],
+      left: [ivo],
+      slots: [(9, leo)],
+      duties: [leo, leo, leo, leo],
+    },
+    Gist {
+      id: united,
+      joined: [ivo],
+      left: [leo],
+      slots: [(9, ivo)],
+      duties: [ivo, ivo, ivo, ivo],
+    },
+  ]
+}
+
+test "two strikers swap clubs, and take each other's slots and duties, in either order" {
+  with_server(() => {
+    set_up()
+    reply = save_window(the_swap(), add_editor("ann"))
+    expect reply.status() == 201
+    expect_swapped(reply)
+    expect lineup_of(2028, rovers, "Home") == lineup_of(2027, rovers, "Home")[..9] + [leo, jon]
+    expect lineup_of(2028, united, "Home") == lineup_of(2027, united, "Home")[..9] + [ivo, maxi]
+    expect profile(kit).int_at("club_id") == rovers
+    expect sheet(2028, norland).body == sheet(2027, norland).body
+    swapped = contents_of(2028)
+
+    expect lead().delete("/editions/2028").status() == 204 and start_edition(2028).status() == 201
+    expect windows_of(2028) == []
+    expect save_window(the_swap().reversed()).json_at("teams") == reply.json_at("teams")
+    expect contents_of(2028) == swapped
+  })
+}
+
+test "a preview changes no row and shows what's then saved, once, under the same key" {
   with_server(() => {
     set_up()
     rows = test_db.read_rows()
     reply = preview_window(five_moves(), keyed("w1"))
     expect reply.status() == 200
     expect_five_moves(reply)
-    expect has_no_changes() and test_db.read_rows() == rows
+    expect has_no_changes() and windows_of(2028) == [] and test_db.read_rows() == rows
+
+    saved = save_window(five_moves(), keyed("w1"))
+    expect saved.status() == 201 and saved.json_at("teams") == reply.json_at("teams")
+    expect lead().get("/editions/2028/changes/teams").json_at("items") == reply.json_at("teams")
+    expect [gus, ivo].all(id => profile(id).json_at("is_retired") == "true")
+
+    retry = save_window(five_moves(), keyed("w1"))
+    expect retry.status() == 201 and retry.body == saved.body
+    expect windows_of(2028) == [Listed { id: saved.int_at("id"), name: "Summer", move_count: 5 }]
+    expect saved.int_at("id") == 1 and helpers.add_player(2028, 50, [:striker]) == 36
+    expect preview_window(five_moves(), keyed("w1")).body == `{"teams":[]}`
   })
 }
 
@@ -88,7 +137,7 @@ test "every bad move is listed, with its first fault" {
       ask("transfer", ned, rovers),
     ]
 
-    for reply in [preview_window(asks)] {
+    for reply in [save_window(asks), preview_window(asks)] {
       expect reply.status() == 422 and reply.text_at("code") == "bad_moves"
       expect reply.json_at("problems")
         == `[{"move":1,"code":"no_such_player"},{"move":2,"code":"placeholder"},`
@@ -96,7 +145,7 @@ test "every bad move is listed, with its first fault" {
           + `{"move":5,"code":"moved_twice"},{"move":6,"code":"retired"}]`
     }
 
-    expect profile(kit).int_at("club_id") == rovers
+    expect profile(kit).int_at("club_id") == rovers and windows_of(2028) == []
   })
 }
 
@@ -115,12 +164,32 @@ test "a window of any other form gets 400" {
       `{"moves":[{"player_id":4,"action":"retire"}]}`,
       `{"name":"Summer","moves":[{"player_id":4,"action":"retire","fee":1}]}`,
     ] {
-      for path in ["windows/preview"] {
+      for path in ["windows", "windows/preview"] {
         expect lead().post("/editions/2028/{path}", body).status() == 400
       }
     }
 
     most = List.filled(10_000, ask("transfer", kit, united))
     expect preview_window(most).int_at("problems.size") == 10_000
+  })
+}
+
+test "full squads can swap players, but not gain one" {
+  set_time_limit(5m)
+  with_server(() => {
+    set_up()
+    keepers = List.filled_by(196 + 198, _ => helpers.add_player(2028, 1, [:goalkeeper]))
+    filling = List.filled_by(keepers.size, at => {
+      ask("transfer", keepers[at], if at < 196 { rovers } else { united })
+    })
+
+    expect save_window(filling).status() == 201 and save_window(the_swap()).status() == 201
+    one_more = [ask("transfer", ned, rovers)]
+    for reply in [save_window(one_more), preview_window(one_more)] {
+      expect reply.status() == 409 and reply.text_at("code") == "squad_full"
+    }
+
+    expect save_window(one_more + [ask("retire", 999)]).text_at("code") == "bad_moves"
+    expect profile(ned).json_at("club_id") == "null" and windows_of(2028).size == 2
   })
 }
