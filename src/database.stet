@@ -227,6 +227,7 @@ pub Migrations is db.Schema {
           id bigserial,
           name text not null,
           move_count bigint not null,
+          record text not null,
           primary key (year, id))
         """,
     ),

@@ -139,7 +139,10 @@ const release_rules: List<(Str, Sql)> = [
   ("slot_added_to_draft", add_formation),
   ("slot_changed_in_draft", "update slot set player_id = 3 where player_id = 2"),
   ("slot_removed_from_draft", replace_slot),
-  ("transfer_window_added_to_draft", "insert into transfer_window values (2027, 9, 'Winter', 1)"),
+  (
+    "transfer_window_added_to_draft",
+    "insert into transfer_window values (2027, 9, 'Winter', 1, '')",
+  ),
   ("transfer_window_changed_in_draft", "update transfer_window set name = 'Winter'"),
   ("transfer_window_removed_from_draft", "delete from transfer_window"),
   ("released_edition_is_final", "update edition set released_at = null"),

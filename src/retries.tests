@@ -208,6 +208,7 @@ test "an import from before keys went with their draft is freed by its discard" 
 fn edits() -> List<(Text, Text, Text)> {
   [
     ("POST", "/windows", `{"name":"Summer","moves":[{"player_id":3,"action":"retire"}]}`),
+    ("DELETE", "/windows/:id", ""),
     ("POST", "/players", striker("Ivo Brandt")),
     ("PATCH", "/players/:id", `{"rating":50}`),
     ("PUT", "/players/:id/club", `{"team_id":2}`),
@@ -236,10 +237,11 @@ test "every edit is saved once in each draft that it's sent to" {
 
     _ = set_up_league()
     _ = release_edition(2027)
-    for _ in 0..2 {
+    for window_id in 1..=2 {
       expect start_edition(2028).status() == 201
       for number, (method, pattern, body) in edits() {
-        path = "/editions/2028" + pattern.replace(":id", "1").replace(":name", "Cup")
+        id = if pattern.starts_with("/windows") { window_id } else { 1 }
+        path = "/editions/2028" + pattern.replace(":id", "{id}").replace(":name", "Cup")
         before = contents_of(2028)
         first = keyed("e{number}").call(method, path, body)
         after = contents_of(2028)

@@ -88,6 +88,8 @@ pub fn save_window(asks: [Ask], client: TestClient = lead()) -> Reply {
   client.post("/editions/2028/windows", window_of(asks))
 }
 
+pub fn undo_window(id: Int) -> Reply { lead().delete("/editions/2028/windows/{id}") }
+
 pub data Listed { id: Int, name: Text, move_count: Int }
 pub Listed is Json
 

@@ -15,6 +15,7 @@ import ./player { Name }
 import ./players
 import ./roster { Batch }
 import ./team { Kind }
+import ./undo { Record }
 import ./window { Move, Person, Problem, Shift }
 
 pub fn add_routes(edit router: http.Router<Login>) {
@@ -26,6 +27,10 @@ pub fn add_routes(edit router: http.Router<Login>) {
     group.change("POST /editions/:year/windows", save)
     group.change("POST /editions/:year/windows/preview", preview, key: :ignored)
   }))
+
+  router.with(http.Options { time_limit: 5m }, large => {
+    large.change("DELETE /editions/:year/windows/:id", take_back)
+  })
 }
 
 data Summary is Json, Row { id: Int, name: Text, move_count: Int }
@@ -47,9 +52,10 @@ Saved is row_ids.Searchable { skip teams }
 fn save(draft: Draft, edit tx: Tx, new: NewWindow) -> Created<Saved> {
   planned = plan(edit tx, draft, new.moves)
   carry_out(edit tx, draft, planned)
+  record = json.AsText(record_of(planned))
   id = row.required(tx.execute_one<Int>("""
-    insert into {draft.windows()} (year, name, move_count)
-    values ({draft.year}, {new.name}, {new.moves.size}) returning id
+    insert into {draft.windows()} (year, name, move_count, record)
+    values ({draft.year}, {new.name}, {new.moves.size}, {record}) returning id
     """))
 
   Created(Saved { id, teams: changes_in(planned.batch) })
@@ -59,9 +65,20 @@ fn preview(draft: Draft, edit tx: Tx, new: NewWindow) -> Repairs {
   Repairs { teams: changes_in(plan(edit tx, draft, new.moves).batch) }
 }
 
+fn take_back(draft: Draft, edit tx: Tx, id: Int) -> Repairs {
+  record =
+    error.found(tx.one<json.AsText<Record>>("select record from {draft.windows()} where id = {id}"))
+  planned = plan_undo(edit tx, draft, record.value)
+  carry_out(edit tx, draft, planned)
+  tx.must_change("delete from {draft.windows()} where id = {id}")
+  Repairs { teams: changes_in(planned.batch) }
+}
+
+// ## Plans
+
+// All that a window or its undo will do.
 data Plan { shifts: List<Shift>, batch: Batch }
 
-// Works out all that the moves do, or refuses them, and saves nothing.
 fn plan(edit tx: Tx, draft: Draft, asked: [Move]) -> Plan {
   people = find_people(edit tx, draft, asked.map(move => move.player_id))
   kinds = find_kinds(edit tx, draft, asked.filter_map(move => move.team_id))
@@ -75,6 +92,38 @@ fn plan(edit tx: Tx, draft: Draft, asked: [Move]) -> Plan {
   })
 
   Plan { shifts, batch }
+}
+
+fn record_of(planned: Plan) -> Record {
+  Record {
+    players: planned.shifts.map(shift => undo.record_player(shift)),
+    teams: Map.of(
+      planned.batch.teams,
+      each => (each.before.id, undo.record_team(each.before, each.after)),
+    ),
+  }
+}
+
+fn plan_undo(edit tx: Tx, draft: Draft, record: Record) -> Plan {
+  people = find_people(edit tx, draft, record.players.map(each => each.id))
+  shifts = undo.shifts_back(record.players, people) else fail changed_since()
+  team_ids = record.teams.keys().sorted()
+  if find_kinds(edit tx, draft, team_ids).size != team_ids.size { fail changed_since() }
+
+  batch = roster.revise_teams(edit tx, draft, team_ids, edited => {
+    edited = undo.restored(edited, record.teams[edited.id], shifts) else fail changed_since()
+  })
+
+  // Each was sound before the window, whatever the ratings, so its repair has had nothing to do.
+  if batch.teams.any(each => undo.layout_of(each.after) != record.teams[each.after.id].before) {
+    panic("an undo restores each team exactly")
+  }
+
+  Plan { shifts, batch }
+}
+
+fn changed_since() -> error.Error {
+  error.conflict("A team or a player has changed since that window.", code: "changed_since")
 }
 
 fn carry_out(edit tx: Tx, draft: Draft, planned: Plan) {
