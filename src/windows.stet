@@ -21,15 +21,18 @@ import ./window { Move, Person, Problem, Shift }
 pub fn add_routes(edit router: http.Router<Login>) {
   router.query("GET /editions/:year/windows", list)
 
-  // A window can change every team of an edition. The body has 400 bytes for each move.
-  options = http.Options { max_body: 4 << 20, time_limit: 5m }
-  router.with(options, large => large.with_errors(list_problems, group => {
-    group.change("POST /editions/:year/windows", save)
-    group.change("POST /editions/:year/windows/preview", preview, key: :ignored)
-  }))
+  // A window can change every team of an edition.
+  router.with(http.Options { time_limit: 5m, cpu: 10s, memory: 2 << 30 }, whole => {
+    whole.change("DELETE /editions/:year/windows/:id", take_back)
 
-  router.with(http.Options { time_limit: 5m }, large => {
-    large.change("DELETE /editions/:year/windows/:id", take_back)
+    // That's over 400 bytes for each move.
+    whole.with(
+      http.Options { max_body: 4 << 20 },
+      large => large.with_errors(list_problems, group => {
+        group.change("POST /editions/:year/windows", save)
+        group.change("POST /editions/:year/windows/preview", preview, key: :ignored)
+      }),
+    )
   })
 }
 

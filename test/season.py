@@ -2,8 +2,9 @@
 """Plays a season on two copies of the built server, with editors working at the same time.
 
 It takes PROGRAM, PORT and an empty database's DATABASE_URL from the environment, and CLUBS for the
-league's size. One more club is as large as the quotas allow. After the season, it restarts drafts
-and removes accounts through one copy while they're in use through the other.
+league's size. One more club is as large as the quotas allow. It saves and undoes windows of up to
+10,000 moves. After the season, it restarts drafts and removes accounts through one copy while
+they're in use through the other.
 """
 import http.client, json, os, random, subprocess, tempfile, threading, time, uuid
 from concurrent.futures import ThreadPoolExecutor
@@ -34,11 +35,11 @@ def through(copy, method, path, body=None, token=TOKEN, key=None):
         return send(connection, method, path, body, token, key)
 
 
-def call(method, path, body=None, expect=(200, 201, 204)):
+def call(method, path, body=None, expect=(200, 201, 204), key=None):
     if not hasattr(local, "connection"):
         local.connection = http.client.HTTPConnection("127.0.0.1", random.choice(PORTS), timeout=120)
     began = time.monotonic()
-    status, reply = send(local.connection, method, path, body, TOKEN, None)
+    status, reply = send(local.connection, method, path, body, TOKEN, key)
     assert status in expect, (method, path, status, reply)
     route = method + " " + "/".join(part for part in path.split("?")[0].split("/") if not part[:1].isdigit())
     slowest[route] = max(slowest.get(route, 0), time.monotonic() - began)
@@ -89,6 +90,58 @@ def checked_sheets(year, teams):
     return dict(zip(teams, sheets))
 
 
+def largest_window(year, sides):
+    """Shuffles the players among the clubs, so that no squad grows, and retires or calls up some."""
+    players = [each for each in pages(f"/editions/{year}/players") if not each["is_placeholder"]]
+    clubs = [each["club_id"] for each in players]
+    moves = []
+    for player, club in zip(rng.sample(players, len(players)), clubs):
+        if rng.random() < 0.1:
+            moves.append({"player_id": player["id"], "action": "retire"})
+            continue
+        moves.append({"player_id": player["id"], "action": "transfer", "team_id": club})
+        if rng.random() < 0.1:
+            moves.append({"player_id": player["id"], "action": "call_up", "team_id": rng.choice(sides)})
+    giant = max(set(clubs), key=clubs.count)
+    return {"name": "W" * 100, "moves": sorted(moves, key=lambda move: move.get("team_id") == giant)[:10_000]}
+
+
+def save_and_undo(year, teams, window, key):
+    path = f"/editions/{year}/windows"
+    before = checked_sheets(year, teams)
+    preview = call("POST", f"{path}/preview", {**window, "moves": window["moves"][::-1]})
+    saved = call("POST", path, window, key=key)
+    assert saved["teams"] == preview["teams"]
+    after = checked_sheets(year, teams)
+    assert [each["id"] for each in saved["teams"]] == [team for team in sorted(teams) if after[team] != before[team]]
+
+    size = len(json.dumps(saved, separators=(",", ":")))
+    print(f"{len(window['moves'])} moves changed {len(saved['teams'])} teams, in a reply of {size} bytes")
+    retry = call("POST", path, window, expect=[409 if size > 1 << 20 else 201], key=key)
+    assert retry == saved or retry["code"] == "already_done"
+    assert pages(path) == [{"id": saved["id"], "name": window["name"], "move_count": len(window["moves"])}]
+
+    assert len(call("DELETE", f"{path}/{saved['id']}")["teams"]) == len(saved["teams"])
+    assert checked_sheets(year, teams) == before
+    return size
+
+
+def windows(teams, clubs, sides):
+    # The reply is too large to keep, and its key is still freed by the discard.
+    window = largest_window(2027, sides)
+    for _ in range(2):
+        call("POST", "/editions", {"year": 2028})
+        for club in clubs[:4]:
+            in_parallel(lambda number: call("PUT", f"/editions/2028/teams/{club}/formations/{number:0100}", PLAN), range(50))
+        assert save_and_undo(2028, teams, window, "w1") > 1 << 20
+        call("DELETE", "/editions/2028")
+
+    call("POST", "/editions", {"year": 2028})
+    longest = {"name": "W", "moves": [{"player_id": 2**63 - 1, "action": "transfer", "team_id": 2**63 - 1}] * 10_000}
+    assert len(call("POST", "/editions/2028/windows", longest, expect=[422])["problems"]) == 10_000
+    call("DELETE", "/editions/2028")
+
+
 def season():
     call("POST", "/editions", {"year": 2027})
     players = in_parallel(add_player, range(200 + CLUBS * 28))
@@ -103,7 +156,9 @@ def season():
     full = call("PUT", f"/editions/2027/teams/{giant}/formations/0", PLAN, expect=[409])
     assert full["code"] == "too_many_formations"
 
+    save_and_undo(2027, teams, largest_window(2027, sides), "w0")
     call("POST", "/editions/2027/release?allow_unfinished=true")
+    windows(teams, clubs, sides)
     released = checked_sheets(2027, teams)
     call("POST", "/editions", {"year": 2028})
     assert pages("/editions/2028/changes/teams") == pages("/editions/2028/changes/players") == []
