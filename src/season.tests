@@ -13,6 +13,7 @@ import ./reports { Person, PlayerChange, TeamChange, Unfinished, all_pages }
 import ./samples { four_four_two, four_two_three_one }
 import ./sheets { Lineup, Place, Sheet, expect_repaired, sheets_of }
 import ./team { Kind }
+import ./window_league { Ask, preview_window, save_window, teams_in, undo_window, windows_of }
 
 with scenarios, Keys, keys.KeyChecks = helpers.fake_keys()
 
@@ -33,6 +34,9 @@ table Grade | rating: Int {
 type Occasion = home | away
 type Shape = flat | staggered
 
+type Deed = transfer | call_up | leave_club | leave_national_side | retire
+data Wish { who: Pick, deed: Deed, to: Pick }
+
 type Step =
   | transfer(Pick, Pick)
   | leave_club(Pick)
@@ -50,6 +54,8 @@ type Step =
   | disband(Pick)
   | save_formation(Pick, Occasion, Shape, Pick, Duty)
   | remove_formation(Pick, Occasion)
+  | window([Wish; 3])
+  | undo(Pick)  // It counts back from the latest window that's still listed.
 
 // `plans` has each formation as it was last seen, or as it has been asked for since.
 data Side {
@@ -60,7 +66,16 @@ data Side {
   is_gone: Bool = false,
 }
 
-data Season { year: Int, favored: [Position; 3], people: List<Person> = [], sides: List<Side> = [] }
+// Each player and each team that a window changed, as it was before and after.
+data Window { id: Int, people: List<(Person, Person)>, teams: List<(Sheet, Sheet)> }
+
+data Season {
+  year: Int,
+  favored: [Position; 3],
+  people: List<Person> = [],
+  sides: List<Side> = [],
+  windows: List<Window> = [],
+}
 
 fn Season.positions_for(self, skill: Skill) -> List<Position> {
   Position.all.filter(position => {
@@ -115,6 +130,122 @@ fn Season.plan(self, side: Side, shape: Shape, who: Pick, duty: Duty) -> Lineup 
 
 fn Season.amend(self, who: Pick, body: Str) {
   expect lead().patch(@player_path(who), body).status() == 200
+}
+
+fn Season.ask_for(self, wish: Wish) -> Ask {
+  choices = @sides.filter(side => (side.kind == :club) == (wish.deed == :transfer))
+  team_id: Int? = if wish.deed is :transfer | :call_up {
+    choices[wish.to % choices.size].id
+  } else {
+    none
+  }
+
+  Ask { player_id: @person(wish.who).id, action: wish.deed.name, team_id }
+}
+
+fn Season.fault_of(self, ask: Ask, asks: [Ask]) -> Text? {
+  if @sides.any(side => side.is_gone and ask.team_id == some(side.id)) { return "no_such_team" }
+  if ask.team_id is not none and @people.any(it => it.id == ask.player_id and it.is_retired) {
+    return "retired"
+  }
+
+  actions = asks.filter(other => other.player_id == ask.player_id).map(other => other.action)
+  is_one_of_each = actions.size == 2
+    and (actions.has("transfer") or actions.has("leave_club"))
+    and (actions.has("call_up") or actions.has("leave_national_side"))
+  if actions.size == 1 or is_one_of_each { none } else { "moved_twice" }
+}
+
+fn Season.send_window(edit self, wishes: [Wish]) {
+  asks = wishes.map(wish => @ask_for(wish))
+  (people, teams) = (copy @people, sheets_of(@year))
+  previews = [asks, asks.reversed(), asks[1..] + asks[..1]].map(order => preview_window(order))
+  reply = save_window(asks)
+  bad = List
+    .filled_by(asks.size, at => at)
+    .filter_map(at => @fault_of(asks[at], asks).map(code => (at, code)))
+  if not bad.is_empty() {
+    expect reply.status() == 422 and previews[0].body == reply.body
+    expect bad == List.filled_by(reply.int_at("problems.size"), at => {
+      (reply.int_at("problems.{at}.move"), reply.text_at("problems.{at}.code"))
+    })
+
+    return
+  }
+
+  for wish in wishes {
+    team_id = @ask_for(wish).team_id
+    edit person = @person(wish.who)
+    match wish.deed {
+      :transfer | :leave_club => person.club_id = team_id
+      :call_up | :leave_national_side => person.national_side_id = team_id
+      :retire => person = Person {
+        ..person,
+        is_retired: true,
+        club_id: none,
+        national_side_id: none,
+      }
+    }
+  }
+
+  now = sheets_of(@year)
+  expect reply.status() == 201 and teams_in(reply) == reports.team_changes(teams, now)
+  for preview in previews { expect preview.json_at("teams") == reply.json_at("teams") }
+  @windows.push(Window {
+    id: reply.int_at("id"),
+    people: List
+      .filled_by(people.size, at => (people[at], @people[at]))
+      .filter(((was, is_now)) => was != is_now),
+    teams: teams.map((id, was) => (was, now[id])).filter(((was, is_now)) => was != is_now),
+  })
+}
+
+fn Person.unnamed(self) -> Person { Person { ..self, name: "", rating: 0 } }
+
+fn unnamed(team: Sheet) -> Sheet {
+  Sheet {
+    ..team,
+    name: "",
+    squad: team.squad.map(it => sheets.Member { ..it, name: "", rating: 0 }),
+  }
+}
+
+fn Season.undo(edit self, back: Pick) {
+  if @windows.is_empty() { return }
+  at = @windows.size - 1 - back % @windows.size
+  (window, teams) = (copy @windows[at], sheets_of(@year))
+  reply = undo_window(window.id)
+  now = sheets_of(@year)
+  is_as_left = window.people.all(((_, left)) => @people.any(it => it.unnamed() == left.unnamed()))
+    and window.teams.all(((_, left)) => teams.any((_, it) => unnamed(it) == unnamed(left)))
+  if not is_as_left {
+    expect reply.status() == 409 and reply.text_at("code") == "changed_since" and now == teams
+    return
+  }
+
+  expect reply.status() == 200 and teams_in(reply) == reports.team_changes(teams, now)
+  for id, sheet in teams {
+    if window.teams.first_where(((was, _)) => was.id == id) is some((was, _)) {
+      expect unnamed(now[id]) == unnamed(was)
+      expect now[id].squad.filter(it => it.is_placeholder)
+        == was.squad.filter(it => it.is_placeholder)
+      for edit side in @sides {
+        if side.id == id { side.plans = was.formations }
+      }
+    } else {
+      expect now[id] == sheet
+    }
+  }
+
+  for (was, _) in window.people {
+    for edit person in @people {
+      if person.id == was.id {
+        person = Person { ..was, name: person.name, rating: person.rating }
+      }
+    }
+  }
+
+  _ = @windows.remove(at)
 }
 
 // Takes the step on the server and in the model.
@@ -184,6 +315,8 @@ fn Season.play(edit self, step: Step) {
       reply = lead().delete("{@team_path(pick)}/formations/{occasion}")
       expect reply.status() == if was_saved and not @side(pick).is_gone { 204 } else { 404 }
     }
+    :window(wishes) => @send_window(wishes)
+    :undo(back) => @undo(back)
   }
 }
 
@@ -258,6 +391,7 @@ fn play_season(favored: [Position; 3], skills: [Skill; 6], steps: [Step]) {
     after = sheets_of(2028)
     season.expect_teams(after)
     season.expect_reports(after, people_last_year, last_year)
+    expect windows_of(2028).map(listed => listed.id) == season.windows.map(window => window.id)
     for id, was in before {
       is_left_alone = match step {
         :transfer(_, _) | :leave_club(_) => was.kind == :national
@@ -283,6 +417,19 @@ test "every rule holds after each step of a season" (
   with_server(() => play_season(favored, skills, steps))
 }
 
+// Among all the other steps, a window and its undo would seldom meet.
+test "every rule holds when windows are undone after other work" (
+  favored: [Position; 3],
+  skills: [Skill; 6],
+  rounds: [([Wish; 3], Step, Pick); 4],
+) {
+  set_time_limit(5m)
+  steps = rounds.flat_map(((wishes, other, back)) => [Step.window(wishes), other, :undo(back)])
+  with_server(() => play_season(favored, skills, steps))
+}
+
+fn wish(who: Pick, deed: Deed, to: Pick = 0) -> Wish { Wish { who, deed, to } }
+
 // A quick run draws only a few seasons, so this one has every kind of step.
 test "every rule holds in a season that has a little of everything" {
   set_time_limit(5m)
@@ -291,6 +438,14 @@ test "every rule holds in a season that has a little of everything" {
       [:goalkeeper, :striker, :left_wing],
       [2, 3, 2, 6, 1, 2],
       [
+        :window([wish(1, :transfer, 1), wish(1, :leave_national_side), wish(4, :retire)]),
+        :window([wish(0, :retire), wish(4, :transfer), wish(0, :call_up)]),
+        :window([wish(0, :transfer, 1), wish(1, :transfer), wish(5, :call_up, 1)]),
+        :undo(1),
+        :regrade(3, :great),
+        :undo(0),
+        :undo(0),
+        :regrade(3, :poor),
         :transfer(1, 1),
         :retire(5),
         :call_up(0, 1),
