@@ -1,4 +1,6 @@
 import keys
+import sim
+import tasks
 import server/scenarios { Reply }
 import ./helpers {
   add_player, contents_of, lead, lineup_of, release_edition, sheet, start_edition, with_server,
@@ -130,5 +132,43 @@ test "a retry of a window that has been undone saves nothing" {
     expect undo_window(saved.int_at("id")).status() == 200
     expect save_window(the_swap(), client).body == saved.body
     expect has_no_changes() and windows_of(2028) == []
+  })
+}
+
+test "of two undos and a transfer at once, the transfer is never lost" {
+  with_server(() => {
+    set_up()
+    id = save_window(the_swap()).int_at("id")
+    clients = [lead(), helpers.add_editor("ann")]
+    head_start = each(0ms, 1ms, 3ms, 10ms, 100ms)
+    (undone, _) = tasks.all(
+      () => tasks.map_index(2, i => clients[i].delete("/editions/2028/windows/{id}").status()),
+      () => {
+        scenarios.wait(head_start)
+        expect lead().delete("/editions/2028/players/{ivo}/club").status() == 200
+      },
+    )
+
+    expect profile(ivo).json_at("club_id") == "null"
+    outcome = (undone.sorted(), profile(leo).int_at("club_id"))
+    expect outcome == ([200, 404], united) or outcome == ([409, 409], rovers)
+  })
+}
+
+test "whatever fails, a window is undone whole or not at all" {
+  set_time_limit(5m)
+  with_server(() => {
+    set_up()
+    id = save_window(five_moves()).int_at("id")
+    before = contents_of(2028)
+    faults: List<sim.FaultKind> = each([:crash], copy sim.FaultKind.all)
+    reply = simulate(only: faults, () => undo_window(id))
+
+    if not windows_of(2028).is_empty() {
+      expect contents_of(2028) == before and reply.end is not :status(200)
+      expect undo_window(id).status() == 200
+    }
+
+    expect contents_of(2028) == contents_of(2027)
   })
 }

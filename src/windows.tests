@@ -1,4 +1,6 @@
 import keys
+import sim
+import tasks
 import server/scenarios { Reply, TestClient }
 import server/test_db
 import ./helpers { add_editor, contents_of, lead, lineup_of, sheet, start_edition, with_server }
@@ -191,5 +193,35 @@ test "full squads can swap players, but not gain one" {
 
     expect save_window(one_more + [ask("retire", 999)]).text_at("code") == "bad_moves"
     expect profile(ned).json_at("club_id") == "null" and windows_of(2028).size == 2
+  })
+}
+
+test "windows that are sent at once take turns, and twins are saved once" {
+  with_server(() => {
+    set_up()
+    clients = [keyed("w1"), keyed("w1"), add_editor("ann")]
+    back = [ask("transfer", ivo, rovers), ask("transfer", leo, united)]
+    replies =
+      tasks.map_index(3, i => save_window(if i < 2 { the_swap() } else { back }, clients[i]))
+    expect replies.all(reply => reply.status() == 201) and replies[0].body == replies[1].body
+    expect_swapped(replies[0])
+
+    expect windows_of(2028).size == 2
+    expect has_no_changes() == (replies[2].int_at("id") > replies[0].int_at("id"))
+  })
+}
+
+test "whatever fails, a window is saved whole or not at all, and its retry saves it once" {
+  set_time_limit(5m)
+  with_server(() => {
+    set_up()
+    faults: List<sim.FaultKind> = each([:crash], copy sim.FaultKind.all)
+    reply = simulate(only: faults, () => save_window(five_moves(), keyed("w1")))
+    (after, listed) = (contents_of(2028), windows_of(2028))
+
+    expect_five_moves(save_window(five_moves(), keyed("w1")))
+    expect windows_of(2028).size == 1 and profile(gus).json_at("is_retired") == "true"
+    expect after == contents_of(if listed.is_empty() { 2027 } else { 2028 })
+    if reply.end is :status(201) { expect listed.size == 1 }
   })
 }
