@@ -164,6 +164,24 @@ pub fn revise_teams(
 
 // The database allows a player one club at a time, so everyone leaves before anyone joins.
 pub fn save_teams(edit tx: Tx, draft: Draft, batch: Batch) {
+  // Besides the counter of ids, it can write only each team's own rows, in this edition.
+  claim before delete_old_rows(_, rows, was, _) {
+    rows.team_id == was.id and rows.year == draft.year
+  }
+
+  claim before insert_new_rows(_, rows, was, _) {
+    rows.team_id == was.id and rows.year == draft.year
+  }
+
+  claim never uses db.Db.write except [delete_old_rows, insert_new_rows, access.set_next_player_id]
+  claim never uses tables.Shared.rows except [
+    TeamDraft.members,
+    TeamDraft.formations,
+    TeamDraft.slots,
+    TeamDraft.placeholders,
+    access.set_next_player_id,
+  ]
+
   for each in batch.teams {
     delete_old_rows(edit tx, draft.team(each.before.id), each.before, each.after)
   }

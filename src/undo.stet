@@ -8,7 +8,15 @@ import ./window { Person, Shift, Standing }
 // A team without its names and ratings, which an undo neither looks at nor restores.
 pub data Layout { positions: Map<Int, List<Position>>, formations: Map<Text, Formation> }
 
+spec fn Layout.describes(self, of: Team) -> Bool {
+  @formations == of.formations
+    and (every id, member in of.squad { @positions.get(id) == some(member.positions) })
+    and every id, _ in @positions { of.squad.has(id) }
+}
+
 pub fn layout_of(of: Team) -> Layout {
+  claim result.describes(of)
+
   var positions = Map<Int, List<Position>>()
   for id, member in of.squad { positions[id] = member.positions }
   Layout { positions, formations: of.formations }
@@ -39,6 +47,21 @@ pub fn record_team(before: Team, after: Team) -> TeamRecord {
 
 // The shifts that take the players back, or none if any isn't as the window left them.
 pub fn shifts_back(recorded: [PlayerRecord], people: Map<Int, Person>) -> List<Shift>? {
+  claim (result is not none) == every each in recorded {
+    people.get(each.id) is some(now)
+      and now.standing == each.after
+      and now.details.positions == each.positions
+  }
+
+  claim if result is some(back) {
+    back.size == recorded.size and every i, each in recorded {
+      back[i].id == each.id
+        and back[i].after == each.before
+        and back[i].before == each.after
+        and back[i].details == people[each.id].details
+    }
+  }
+
   var shifts = List<Shift>()
   for each in recorded {
     now = try people.get(each.id)
@@ -52,6 +75,13 @@ pub fn shifts_back(recorded: [PlayerRecord], people: Map<Int, Person>) -> List<S
 // The team as the window found it, but with today's names and ratings. It's none if the team isn't
 // as the window left it.
 pub fn restored(now: Team, recorded: TeamRecord, shifts: [Shift]) -> Team? {
+  claim (result is not none) == recorded.after.describes(now)
+  claim if result is some(earlier) {
+    earlier.id == now.id
+      and earlier.name == now.name
+      and earlier.formations == recorded.before.formations
+  }
+
   if layout_of(now) != recorded.after { return none }
 
   var earlier = Team { ..now, formations: recorded.before.formations }

@@ -53,6 +53,8 @@ data Saved is Json { id: Int, teams: List<TeamChange> }
 Saved is row_ids.Searchable { skip teams }
 
 fn save(draft: Draft, edit tx: Tx, new: NewWindow) -> Created<Saved> {
+  claim before db.Db.write { plan returned _ }
+
   planned = plan(edit tx, draft, new.moves)
   carry_out(edit tx, draft, planned)
   record = json.AsText(record_of(planned))
@@ -65,10 +67,14 @@ fn save(draft: Draft, edit tx: Tx, new: NewWindow) -> Created<Saved> {
 }
 
 fn preview(draft: Draft, edit tx: Tx, new: NewWindow) -> Repairs {
+  claim never uses db.Db.write
+
   Repairs { teams: changes_in(plan(edit tx, draft, new.moves).batch) }
 }
 
 fn take_back(draft: Draft, edit tx: Tx, id: Int) -> Repairs {
+  claim before db.Db.write { plan_undo returned _ }
+
   record =
     error.found(tx.one<json.AsText<Record>>("select record from {draft.windows()} where id = {id}"))
   planned = plan_undo(edit tx, draft, record.value)
