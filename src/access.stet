@@ -48,14 +48,11 @@ fn find_login(take hash: [u8; 32]) -> auth.LookupResult<Login> {
 
 fn account_of(login: Login) -> Text { "{login.account_id}" }
 
-type Lock {}
-
 // Before it reads a large body, the library admits the caller an extra time, in a read-only
-// transaction. Postgres refuses to lock a row there, and nothing can be saved.
-fn row_lock(edit tx: Tx) -> sql.Fragment<Lock> {
-  is_read_only =
-    row.required(tx.one<Bool>("select current_setting('transaction_read_only')::boolean"))
-  if is_read_only { "" } else { "for no key update" }
+// transaction. Nothing can be locked or saved there, and a refusal would come before the library
+// had looked for a retry. So the checks below wait for the request's own transaction.
+fn is_read_only(edit tx: Tx) -> Bool {
+  row.required(tx.one<Bool>("select current_setting('transaction_read_only')::boolean"))
 }
 
 // A token can be replaced, or its account removed, after it has signed a request in. So each write
@@ -63,10 +60,10 @@ fn row_lock(edit tx: Tx) -> sql.Fragment<Lock> {
 // keep a new token or a removal waiting.
 pub fn hold_token(edit tx: Tx, caller: SignedIn<Login>) {
   hash = caller.id.token_hash else return
-  lock = row_lock(edit tx)
-  held = tx.one<Int>(
-    "select id from {Accounts.writable(caller.owner())} where token_hash = {hash} {lock}"
-  )
+  if is_read_only(edit tx) { return }
+  held = tx.one<Int>("""
+    select id from {Accounts.writable(caller.owner())} where token_hash = {hash} for no key update
+    """)
 
   if held is none {
     fail error.new(
@@ -98,9 +95,10 @@ data EditionState { year: Int, previous_year: Int?, released_at: Moment? }
 EditionState is Row { keyed_by = ["year"] }
 
 pub fn lock_draft(edit tx: Tx, year: Int) -> Draft {
-  lock = row_lock(edit tx)
-  edition =
-    error.found(tx.one<EditionState>("select * from {Editions.rows()} where year = {year} {lock}"))
+  if is_read_only(edit tx) { return Draft { year } }
+  edition = error.found(
+    tx.one<EditionState>("select * from {Editions.rows()} where year = {year} for no key update")
+  )
 
   if edition.released_at is not none {
     fail error.conflict("The {year} edition is released, and can't change.", code: "released")

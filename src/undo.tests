@@ -172,3 +172,29 @@ test "whatever fails, a window is undone whole or not at all" {
     expect contents_of(2028) == contents_of(2027)
   })
 }
+
+test "after a release, a retry of a saved window or undo is told that it's done" {
+  with_server(() => {
+    set_up()
+    saving = lead().with_header("idempotency-key", "w1")
+    undoing = lead().with_header("idempotency-key", "u1")
+    path = "/editions/2028/windows/{save_window(the_swap(), saving).int_at("id")}"
+    expect undoing.delete(path).status() == 200 and release_edition(2028).status() == 200
+    expect undoing.delete(path).text_at("code") == "already_done"
+    expect preview_window(the_swap(), saving).text_at("code") == "released"
+    expect save_window(the_swap(), saving).text_at("code") == "already_done"
+  })
+}
+
+test "an edition that doesn't exist has no windows to save, preview, list or undo" {
+  with_server(() => {
+    for reply in [
+      save_window(the_swap()),
+      preview_window(the_swap()),
+      undo_window(1),
+      lead().get("/editions/2028/windows"),
+    ] {
+      expect reply.status() == 404
+    }
+  })
+}
