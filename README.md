@@ -1,6 +1,6 @@
 # Next Season's Game Rosters
 
-An HTTP service on Postgres that keeps a football game's rosters. Each year's edition starts as a copy of the last. Editors enter transfers and retirements, and the service repairs every formation that they affect: it promotes reserves by position and rating, creates marked placeholders where nobody can play, and hands on the captaincy and the kicks. The release lead sees which teams still use placeholders and what has changed, and then releases the edition for good. NOTES.md has the choices that SPEC.md left open.
+An HTTP service on Postgres that keeps a football game's rosters. Each year's edition starts as a copy of the last. Editors enter transfers and retirements, and the service repairs every formation that they affect: it promotes reserves by position and rating, creates marked placeholders where nobody can play, and hands on the captaincy and the kicks. Many moves can be made together as a transfer window, which can be previewed and undone. The release lead sees which teams still use placeholders and what has changed, and then releases the edition for good. NOTES.md has the choices that SPEC.md left open.
 
 ## Running it
 It needs Postgres 14 or later. `stet build` writes the program to tmp/main.
@@ -29,7 +29,7 @@ It listens on 127.0.0.1:8080, unless `HOST` and `PORT` say otherwise. Several co
 When you upgrade from a build whose discards kept their keys, stop its copies first. It didn't record what each `Idempotency-Key` was for, so its last day's keys all go with the open draft, or at once if there's none. Two kinds stay for the rest of their day: one that added an account which has had no token yet, and any of a lead's that got 204. That may be a discard's, but if it's an edit's, a retry in a new draft still gets its old reply.
 
 ## The API
-Every request but `GET /healthz` needs a bearer token. A list comes as `{"items", "next"}`: pass `next` as `?after=` for the following page, and `?limit=` for shorter ones. A write that's retried with the same `Idempotency-Key` header is done once, unless its draft has been discarded since, which makes the key new. An error is `{"error"}`, with a `code` if a rule refused the request.
+Every request but `GET /healthz` needs a bearer token. A list comes as `{"items", "next"}`: pass `next` as `?after=` for the following page, and `?limit=` for shorter ones. A write that's retried with the same `Idempotency-Key` header is done once, unless its draft has been discarded since, which makes the key new. The retry gets the first reply, or 409 `already_done` if that was over 1 MiB (1,048,576 bytes), as a large window's can be. An error is `{"error"}`, with a `code` if a rule refused the request.
 
 | For leads only | |
 |-|-|
@@ -50,6 +50,10 @@ Editors and leads can read `GET /editions` and `GET /editions/:year`, and use th
 | `PUT`, `DELETE /players/:id/club` † | `{team_id}` transfers the player, and DELETE leaves them without a club |
 | `PUT`, `DELETE /players/:id/national-side` † | The same, for national selection |
 | `PUT /players/:id/retirement` † | Takes the player out of both squads. DELETE brings them back, with no team |
+| `POST /windows` † | `{name, moves}`. Makes the moves together, and answers 201 with `{id, teams}` |
+| `POST /windows/preview` † | The same body. Shows the `teams` or the refusal that saving would give, and saves nothing |
+| `GET /windows` | Each window's `id`, `name` and `move_count` |
+| `DELETE /windows/:id` † | Undoes the window, and takes it off the list |
 | `GET /teams`, `GET /teams/:id` | The list takes `?kind=`. One team comes with its squad and formations |
 | `POST /teams` | `{name, kind}`, where the kind is `club` or `national` |
 | `PATCH`, `DELETE /teams/:id` | `{name}` renames the team, and DELETE disbands it |
@@ -58,6 +62,15 @@ Editors and leads can read `GET /editions` and `GET /editions/:year`, and use th
 | `GET /changes/players`, `GET /changes/teams` | What differs from the previous edition |
 
 A rating is 1 to 99. The positions are those in the example, `defensive_midfield` and `attacking_midfield`. The duties are `captain`, `penalties`, `free_kicks` and `corners`.
+
+### Transfer windows
+    api POST /editions/2028/windows '{"name": "Summer", "moves": [{"player_id": 1, "action": "leave_club"}]}'
+
+A window has 1 to 10,000 moves, in a body of up to 4 MiB. The action is `transfer` or `call_up`, with a `team_id`, or else `leave_club`, `leave_national_side` or `retire`, with none. All the squads change first, and then each team is repaired once, so the order of the moves doesn't matter. `teams` has just those that changed, by id.
+
+Bad moves get 422 `bad_moves`, whose `problems` has a `{move, code}` for each, numbered from 0. The code is the first that applies of `no_such_player`, `placeholder`, `no_such_team`, `retired` (a retired player would join a team) and `moved_twice` (a player may have one club move and one national move, or one retirement alone). Otherwise a squad that would end with over 200 real players gets 409 `squad_full`.
+
+An undo gives the window's players back their teams, brings back those it retired, and restores each changed team's squad, slots, duties and placeholders. It gets 409 `changed_since` unless those teams' squads, members' positions and formations, and those players' teams, retirement and positions, are as the window left them. Names and ratings don't count, and stay as they are. So windows can be undone from the latest back.
 
 ## What's proved, and what isn't
 **Proved,** of a team as it's held in memory. That an edit saves every team that it affects, and that their rows are read and written back faithfully, is only tested.
@@ -73,12 +86,20 @@ A rating is 1 to 99. The positions are those in the example, `defensive_midfield
 - A route saves nothing until the same transaction has checked its token again. That this check refuses a token that was replaced or whose account was removed, and holds off either until the commit, is only tested.
 - Starting an edition locks the new draft, as an edit does. That this ties the request's key to the draft is only tested.
 
+**Proved,** of a window and its undo, given the players and teams that were read. Reading them, recording the window, and moving the players into and out of the squads are only tested.
+- `problems` lists just the bad moves, in order, each with the first code that applies.
+- Each player ends up with the club, national side and retirement that their moves give, whatever the order, and keeps any that no move of theirs changes. So a club move leaves their national side alone.
+- A preview calls nothing that writes. A window or an undo writes nothing until its plan has been worked out without a refusal.
+- The undo's checks pass just if each recorded player and team is as the record says the window left it.
+
 **Proved,** of an entry in a report. Finding the teams and players to list is SQL, and is only tested, as are the entries of teams that were added or removed.
 - The comparison of two versions of a team lists a new name, and just the players, formations, slots and duties that differ, each slot and duty as it was and as it is. Each player has their own name, and is marked if they're a placeholder.
 - A player who differs from last year in any way has something in `what`. That it's the right word is only tested.
 - A team on the placeholder list shows all of its placeholders, each with just the formations that use it. The rest of its entry is only tested.
 
 **Checked on every repair,** which fails the request if it's false: the lineups that it starts from have eleven slots and one goalkeeper, and the next player id is free.
+
+**Checked on every undo,** in the same way: each team that it's about to save has the members, positions and formations that were recorded from before the window.
 
 **Checked by the database at every commit,** whichever program writes, unless that turns the rules off:
 - Nothing of a released edition is added, changed or deleted.
@@ -92,10 +113,12 @@ The database doesn't stop another program from putting a placeholder in two squa
 - That several holes at once get as many real players as possible, with the highest total rating. This is compared with trying every choice.
 - That a valid edit is accepted, a new edition is an exact copy, and the reports are complete. Random seasons with every kind of edit are compared with a plain model, and so are the three reports, in full, after each step.
 - That a transfer, a retirement, a change of positions or a copy is done whole or not at all. The first three are tried with a crash at each point. Other faults, such as lost replies, are sampled for a transfer, a retirement and a copy.
+- That a preview shows what saving does, that the order of the moves changes no lineup, and that an undo restores what its window changed and nothing else. The random seasons include all three.
+- That a window or its undo is saved whole or not at all. Crashes and other faults are sampled for both.
 - That a discard frees its draft's keys and no others, and that a retry is saved once in each draft. Every kind of edit is tried, and random orders of requests are compared with a plain model. This relies on a trigger on the library's table of keys, so run those tests after upgrading Stet.
 - That the list of accounts is complete, and shows no token or hash.
 - That editors can work at the same time, and that a token is in no row, no line of the log and no reply but its first.
 
-test/season.py plays a season on two copies of the built server, and slow/full_size.sh does so with 20,000 players and 800 teams. At that size, starting an edition took about 4 s, discarding one 4 s, and every other request under 0.5 s. On a slower machine, those were 10 s, 8 s and under 1 s.
+test/season.py plays a season on two copies of the built server, and slow/full_size.sh does so with 20,000 players and 800 teams. At that size, starting an edition took about 4 s, discarding one 4 s, and every other request but a window's under 0.5 s. On a slower machine, those were 10 s, 8 s and under 1 s. A window of 10,000 moves that changed all the teams took 1 s to preview and 10 s to save or undo, and its reply had 13 MB. One that changed 20,000 teams took 8 s and 35 s, and 400 MB of memory.
 
-Reads can wait while many edits are queued behind a discard, since each of those edits holds one of the server's connections to the database.
+Edits take turns with a window, its preview and its undo, and one that has waited 30 s gets 503. Reads can wait while many edits are queued behind one of those or a discard, since each of those edits holds one of the server's connections to the database.
