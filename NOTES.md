@@ -1,7 +1,7 @@
 # Notes
 
 ## Open questions about the spec
-None.
+- What should setting a team's duties do with a squad member who doesn't start in every formation? The ticket gives a duty to that player "in all of the team's formations" and changes no slot, but rule 6 keeps every captain and duty taker in the lineup. For now the whole request gets 422 `not_in_lineup`, as saving that formation would. The other choice is to set the duty only where they start.
 
 ## Rules that must always hold
 1. Every lineup has exactly eleven different players, all from its own squad, and exactly one of them is in goal.
@@ -17,6 +17,8 @@ None.
 11. A transfer window, or its undo, is saved whole or not at all, and the order of its moves makes no difference to any roster.
 12. A preview changes nothing, and shows just what saving would do.
 13. An undo restores exactly what its window changed, and never overwrites later work.
+14. Setting duties changes no slot, no squad, no other team and no duty that wasn't named.
+15. A refused request to set duties saves nothing, and an accepted one's reply shows all that it changed.
 
 ## Other rules that a user would notice
 - The sport is football, so a lineup has eleven slots, of which one is the goalkeeper's.
@@ -36,6 +38,8 @@ None.
 - A placeholder has one position and a rating of 40, and belongs to one team, whose formations share it. It can't be edited, moved or retired, and is deleted when no lineup uses it.
 - A vacant captaincy goes to the best-rated real starter, and a vacant kick to the best-rated real outfielder, with ties to the first entered. A placeholder has a duty only if there's no such player. An editor may give the goalkeeper a kick.
 - An editor's formation is refused if it names someone twice, out of position or from another squad, or gives a duty to someone who's named in no slot.
+- Duties that are set for a whole team are saved with each formation that it has, and nowhere else. So a later formation doesn't get them, and they stop an undo as any change to a formation does.
+- In a request to set duties, `not_in_lineup` comes last: any id that's outside the squad or is a placeholder's decides first, whichever duty it's for.
 - A player has no nationality, so any national side may call them up. A move takes them out of their last team of that kind.
 - A new team has no formation. Real players are never deleted: a retired one stays in later editions, marked as retired, and a disbanded team's stay without that team.
 - Players and teams keep their ids from year to year. A discarded draft's player ids are used again.
