@@ -95,6 +95,7 @@ test "every write to a released edition is refused" {
       lead().delete(rovers),
       helpers.save_formation(2027, league.rovers, "Cup", samples.open_plan()),
       lead().delete("{rovers}/formations/Home"),
+      lead().patch("{rovers}/duties", `{"captain":2}`),
     ] {
       expect reply.status() == 409 and reply.text_at("code") == "released"
     }

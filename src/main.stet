@@ -11,6 +11,7 @@ import server/http
 import ./access { Login, Role }
 import ./accounts
 import ./database
+import ./duties
 import ./editions
 import ./formations
 import ./moves
@@ -41,6 +42,7 @@ fn add_routes(edit router: http.Router<Login>) {
   players.add_routes(edit router)
   teams.add_routes(edit router)
   formations.add_routes(edit router)
+  duties.add_routes(edit router)
   moves.add_routes(edit router)
   windows.add_routes(edit router)
   unfinished.add_routes(edit router)

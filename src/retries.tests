@@ -211,6 +211,7 @@ fn edits() -> List<(Text, Text, Text)> {
     ("DELETE", "/windows/:id", ""),
     ("POST", "/players", striker("Ivo Brandt")),
     ("PATCH", "/players/:id", `{"rating":50}`),
+    ("PATCH", "/teams/:id/duties", `{"captain":2}`),
     ("PUT", "/players/:id/club", `{"team_id":2}`),
     ("DELETE", "/players/:id/club", ""),
     ("DELETE", "/players/:id/national-side", ""),

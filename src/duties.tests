@@ -1,0 +1,182 @@
+import keys
+import server/scenarios { Reply, TestClient }
+import ./formation { Plan }
+import ./helpers {
+  add_editor, add_team, contents_of, lead, lineup_of, release_edition, save_formation, select,
+  start_edition, transfer_to, with_server,
+}
+import ./player { Position }
+import ./reports { TeamChange, all_pages }
+import ./samples { open_plan }
+import ./sheets { sheets_of }
+import ./window_league { ask, has_no_changes, save_window, teams_in, undo_window }
+
+with scenarios, Keys, keys.KeyChecks = helpers.fake_keys()
+
+const rovers = 1
+const norland = 2
+const united = 3
+
+const gus = 1
+const dan = 2
+const ivo = 3
+const wes = 4
+const leo = 5
+
+fn four_three_three() -> Plan {
+  var plan = open_plan()
+  plan.slots[9].position = :defensive_midfield
+  plan
+}
+
+// Leaves 2027 released, and 2028 as its untouched draft. Each real player starts in all of their
+// teams' formations, and Dan has every duty. United have no formation.
+fn set_up() {
+  _ = start_edition(2027)
+  _ = (add_team(2027, "Rovers", :club), add_team(2027, "Norland", :national))
+  _ = add_team(2027, "United", :club)
+  for (id, name, position, rating) in [
+    (gus, "Gus", Position.goalkeeper, 70),
+    (dan, "Dan", :center_back, 88),
+    (ivo, "Ivo", :striker, 84),
+    (wes, "Wes", :left_wing, 75),
+    (leo, "Leo", :striker, 80),
+  ] {
+    body = json.object().put("name", name).put("rating", rating).put("positions", [position])
+    expect lead().post("/editions/2027/players", body.finish()).int_at("id") == id
+    _ = transfer_to(2027, id, if id == leo { united } else { rovers })
+  }
+
+  for id in [dan, ivo] { _ = select(2027, id, norland) }
+  for id in [rovers, norland] { _ = save_formation(2027, id, "4-4-2", open_plan()) }
+  _ = save_formation(2027, rovers, "4-3-3", four_three_three())
+  expect release_edition(2027).status() == 200 and start_edition(2028).status() == 201
+}
+
+fn body_of(duties: [(Str, Int)]) -> Text {
+  json.encode(Map.of(duties, ((duty, id)) => (Text(duty), id)))
+}
+
+fn give(duties: [(Str, Int)], team_id: Int = rovers, client: TestClient = lead()) -> Reply {
+  client.patch("/editions/2028/teams/{team_id}/duties", body_of(duties))
+}
+
+// In each formation, these have the captaincy, the penalties, the free kicks and the corners.
+fn expect_holders(holders: [Int], team_id: Int = rovers, year: Int = 2028) {
+  formations = sheets_of(year)[team_id].formations
+  expect not formations.is_empty()
+  for _, saved in formations { expect saved.duties.values() == holders }
+}
+
+fn is_refused(reply: Reply, status: Int, code: Str) -> Bool {
+  reply.status() == status and reply.text_at("code") == code
+}
+
+test "named duties pass on in every formation, and the reply shows just that" {
+  with_server(() => {
+    set_up()
+    reply = give([("penalties", ivo), ("corners", wes)])
+    expect reply.status() == 200
+    [change] = teams_in(reply) else panic("one team changes")
+    expect change.id == rovers and change.joined == [] and change.left == []
+    expect change.formations.map(it => it.name) == ["4-3-3", "4-4-2"]
+    for formation in change.formations {
+      expect formation.slots == []
+      expect formation.duties.map(it => (it.duty, it.before?.id else 0, it.after?.id else 0))
+        == [("penalties", dan, ivo), ("corners", dan, wes)]
+    }
+
+    expect_holders([dan, ivo, dan, wes])
+    expect sheets_of(2028)[norland] == sheets_of(2027)[norland]
+    expect all_pages<TeamChange>("/editions/2028/changes/teams") == [change]
+    expect lead().get("/editions/2028/changes/players").int_at("items.size") == 0
+
+    again = give([("penalties", ivo), ("corners", wes)])
+    expect again.status() == 200 and again.body == `{"teams":[]}`
+  })
+}
+
+test "only formations that change are listed, a goalkeeper may kick, and sides are separate" {
+  with_server(() => {
+    set_up()
+    var plan = json.decode<Plan>(helpers.sheet(2028, rovers).json_at("formations.4-3-3"))
+    plan.duties.captain = ivo
+    expect save_formation(2028, rovers, "4-3-3", plan).status() == 200
+    expect teams_in(give([("captain", ivo)])).flat_map(it => it.formations).map(it => it.name)
+      == ["4-4-2"]
+
+    expect give([("captain", gus), ("penalties", gus)]).status() == 200
+    expect_holders([gus, gus, dan, dan])
+
+    reply = give([("captain", ivo)], norland)
+    expect reply.status() == 200 and teams_in(reply).map(it => it.id) == [norland]
+    expect_holders([ivo, dan, dan, dan], norland)
+    expect_holders([gus, gus, dan, dan])
+  })
+}
+
+test "a body of another form, an unknown team, no formation and a released edition are refused" {
+  with_server(() => {
+    set_up()
+    for body in [
+      `{}`,
+      `null`,
+      `{"captain":null}`,
+      `{"captain":3,"corners":null}`,
+      `{"throw_ins":3}`,
+      `{"captain":3,"throw_ins":3}`,
+      `{"captain":"3"}`,
+    ] {
+      expect lead().patch("/editions/2028/teams/{rovers}/duties", body).status() == 400
+    }
+
+    expect give([("captain", ivo)], 999).status() == 404
+    for id in [leo, 999] {
+      expect is_refused(give([("captain", id)], united), 409, "no_formation")
+    }
+
+    late = lead().patch("/editions/2027/teams/{rovers}/duties", body_of([("captain", ivo)]))
+    expect is_refused(late, 409, "released")
+    expect contents_of(2028) == contents_of(2027)
+    expect_holders([dan, dan, dan, dan], year: 2027)
+  })
+}
+
+test "a stranger or a placeholder is refused, and the first in the order of the duties decides" {
+  with_server(() => {
+    set_up()
+    (ours, theirs) = (lineup_of(2028, rovers, "4-4-2")[1], lineup_of(2028, norland, "4-4-2")[1])
+    expect is_refused(give([("captain", ivo), ("corners", leo)]), 422, "not_in_squad")
+    expect is_refused(give([("captain", 999)]), 422, "not_in_squad")
+    expect is_refused(give([("captain", theirs)]), 422, "not_in_squad")
+    expect is_refused(give([("captain", ours)]), 409, "placeholder")
+    expect is_refused(give([("corners", ours), ("captain", leo)]), 422, "not_in_squad")
+    expect is_refused(give([("corners", leo), ("captain", ours)]), 409, "placeholder")
+    expect_holders([dan, dan, dan, dan])
+    expect contents_of(2028) == contents_of(2027)
+  })
+}
+
+test "a player who's on the bench in any formation is refused, after the other refusals" {
+  with_server(() => {
+    set_up()
+
+    // Leo partners Ivo in the 4-4-2, but the 4-3-3 has one striker. The second keeper never plays.
+    keeper = helpers.add_player(2028, 50, [:goalkeeper])
+    for id in [leo, keeper] { expect transfer_to(2028, id, rovers).status() == 200 }
+    expect lineup_of(2028, rovers, "4-4-2").has(leo)
+    stand_in = lineup_of(2028, rovers, "4-4-2")[1]
+    before = contents_of(2028)
+
+    for id in [leo, keeper] {
+      expect is_refused(give([("captain", ivo), ("penalties", id)]), 422, "not_in_lineup")
+      expect is_refused(give([("captain", id), ("corners", 999)]), 422, "not_in_squad")
+      expect is_refused(give([("captain", id), ("corners", stand_in)]), 409, "placeholder")
+    }
+
+    expect contents_of(2028) == before
+    expect lead().delete("/editions/2028/teams/{rovers}/formations/4-3-3").status() == 204
+    expect give([("penalties", leo)]).status() == 200
+    expect_holders([dan, leo, dan, dan])
+  })
+}
