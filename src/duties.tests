@@ -1,4 +1,6 @@
 import keys
+import sim
+import tasks
 import server/scenarios { Reply, TestClient }
 import ./formation { Plan }
 import ./helpers {
@@ -178,5 +180,78 @@ test "a player who's on the bench in any formation is refused, after the other r
     expect lead().delete("/editions/2028/teams/{rovers}/formations/4-3-3").status() == 204
     expect give([("penalties", leo)]).status() == 200
     expect_holders([dan, leo, dan, dan])
+  })
+}
+
+test "a duty that was set outlasts a new rating, and is passed on as any other" {
+  with_server(() => {
+    set_up()
+    expect give([("penalties", ivo)]).status() == 200
+    expect lead().patch("/editions/2028/players/{wes}", `{"rating":99}`).status() == 200
+    expect_holders([dan, ivo, dan, dan])
+    expect lead().put("/editions/2028/players/{ivo}/retirement", "").status() == 200
+    expect_holders([dan, wes, dan, dan])
+  })
+}
+
+test "a duty that was set stops a window's undo, until it's given back" {
+  with_server(() => {
+    set_up()
+    id = save_window([ask("leave_club", wes)]).int_at("id")
+    expect give([("penalties", ivo)]).status() == 200
+    expect is_refused(undo_window(id), 409, "changed_since")
+    expect give([("penalties", dan)]).status() == 200
+    expect undo_window(id).status() == 200 and has_no_changes()
+  })
+}
+
+test "a retry sets nothing again, and the next edition inherits the duties" {
+  with_server(() => {
+    set_up()
+    ann = add_editor("ann")
+    keyed = ann.with_header("idempotency-key", "d1")
+    first = give([("captain", ivo)], client: keyed)
+    expect first.status() == 200 and give([("captain", wes)], client: ann).status() == 200
+    retry = give([("captain", ivo)], client: keyed)
+    expect retry.status() == 200 and retry.body == first.body
+    expect_holders([wes, dan, dan, dan])
+
+    expect release_edition(2028).status() == 200 and start_edition(2029).status() == 201
+    expect_holders([wes, dan, dan, dan], year: 2029)
+    expect_holders([dan, dan, dan, dan], year: 2027)
+  })
+}
+
+test "when duties are set during a retirement, none is lost or left with the retired player" {
+  with_server(() => {
+    set_up()
+    ann = add_editor("ann")
+    head_start = each(0ms, 1ms, 3ms, 10ms)
+    replies = tasks.map_index(4, i => match i {
+      0 => give([("captain", gus)], client: ann)
+      1 => give([("corners", wes)])
+      2 => give([("penalties", ivo), ("free_kicks", wes)])
+      else => {
+        scenarios.wait(head_start)
+        lead().put("/editions/2028/players/{ivo}/retirement", "")
+      }
+    })
+
+    for i in [0, 1, 3] { expect replies[i].status() == 200 }
+    was_in_time = replies[2].status() == 200
+    expect was_in_time or is_refused(replies[2], 422, "not_in_squad")
+    expect_holders([gus, dan, if was_in_time { wes } else { dan }, wes])
+  })
+}
+
+test "whatever fails, duties are set in every formation or in none" {
+  set_time_limit(5m)
+  with_server(() => {
+    set_up()
+    faults: List<sim.FaultKind> = each([:crash], copy sim.FaultKind.all)
+    reply = simulate(only: faults, () => give([("penalties", ivo), ("corners", wes)]))
+    if reply.end is :status(200) or contents_of(2028) != contents_of(2027) {
+      expect_holders([dan, ivo, dan, wes])
+    }
   })
 }
