@@ -255,3 +255,38 @@ test "whatever fails, duties are set in every formation or in none" {
     }
   })
 }
+
+// ## The repair that follows
+
+type FewIds = Int where 1 <= it <= 14
+type Move = leave(FewIds) | join(FewIds, player.Rating, Position, Position)
+
+test "whoever has come and gone, a repair leaves duties that were set, and all else, alone" (
+  moves: List<Move>,
+  picks: [u8?; 4],
+) {
+  var next_id = 100
+  var club = samples.team_with([], edit next_id)
+  club.formations["Cup"] = formation.build(edit club.squad, edit next_id, four_three_three())
+  for move in moves {
+    match move {
+      :leave(id) => _ = club.squad.swap_remove(id)
+      :join(id, rating, first, second) => club.squad[id] = samples.real(rating, [first, second])
+    }
+
+    club.repair(edit next_id)
+  }
+
+  regulars =
+    club.squad.keys().filter(id => id < 100 and club.formations.all((_, saved) => saved.fields(id)))
+  if regulars.is_empty() { return }
+  ids: List<Int?> = picks.map(pick => pick.map(at => regulars[Int(at) % regulars.size]))
+  if ids.all(id => id is none) { return }
+  named = Named { captain: ids[0], penalties: ids[1], free_kicks: ids[2], corners: ids[3] }
+  expect refusal(club, named) is none
+
+  assign(edit club, named)
+  var repaired = copy club
+  repaired.repair(edit next_id)
+  expect repaired == club
+}

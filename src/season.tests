@@ -37,6 +37,9 @@ type Shape = flat | staggered
 type Deed = transfer | call_up | leave_club | leave_national_side | retire
 data Wish { who: Pick, deed: Deed, to: Pick }
 
+// Anyone at all would seldom be accepted. A squad's members include its placeholders.
+type Nominee = anyone(Pick) | member(Pick) | real_starter(Pick)
+
 type Step =
   | transfer(Pick, Pick)
   | leave_club(Pick)
@@ -54,6 +57,7 @@ type Step =
   | disband(Pick)
   | save_formation(Pick, Occasion, Shape, Pick, Duty)
   | remove_formation(Pick, Occasion)
+  | set_duties(Pick, [(Duty, Nominee); 2])
   | window([Wish; 3])
   | undo(Pick)  // It counts back from the latest window that's still listed.
 
@@ -130,6 +134,60 @@ fn Season.plan(self, side: Side, shape: Shape, who: Pick, duty: Duty) -> Lineup 
 
 fn Season.amend(self, who: Pick, body: Str) {
   expect lead().patch(@player_path(who), body).status() == 200
+}
+
+fn Season.id_of(self, nominee: Nominee, team: Sheet) -> Int {
+  (choices, pick) = match nominee {
+    :anyone(pick) => (@people.map(person => person.id), pick)
+    :member(pick) => (team.squad.map(member => member.id), pick)
+    :real_starter(pick) => {
+      ids = @people.map(person => person.id)
+      (ids.filter(id => team.formations.any((_, saved) => saved.has(id))), pick)
+    }
+  }
+
+  if choices.is_empty() { 999 } else { choices[pick % choices.size] }
+}
+
+// The ids are in the order of the duties.
+fn refusal_of_duties(team: Sheet, ids: [Int]) -> (Int, Text)? {
+  if team.formations.is_empty() { return (409, "no_formation") }
+  if ids.first_where(id => not team.squad.any(it => it.id == id and not it.is_placeholder))
+      is some(bad) {
+    return if team.squad.any(it => it.id == bad) {
+      (409, "placeholder")
+    } else {
+      (422, "not_in_squad")
+    }
+  }
+
+  all_start = team.formations.all((_, saved) => ids.all(id => saved.has(id)))
+  if all_start { none } else { (422, "not_in_lineup") }
+}
+
+fn Season.set_duties(edit self, pick: Pick, wanted: [(Duty, Nominee)]) {
+  (path, teams) = ("{@team_path(pick)}/duties", sheets_of(@year))
+  team = teams.get(@side(pick).id) else {
+    expect lead().patch(path, `{"captain":1}`).status() == 404
+    return
+  }
+
+  named = Map.of(wanted, ((duty, nominee)) => (Text(duty.name), @id_of(nominee, team)))
+  reply = lead().patch(path, json.encode(named))
+  now = sheets_of(@year)
+  if refusal_of_duties(team, sheets.duty_names.filter_map(duty => named.get(duty))) is some(why) {
+    expect (reply.status(), reply.text_at("code")) == why and now == teams
+    return
+  }
+
+  var expected = copy teams
+  for _, edit saved in expected[team.id].formations {
+    for duty, id in named { saved.duties[duty] = id }
+  }
+
+  expect reply.status() == 200 and now == expected
+  expect teams_in(reply) == reports.team_changes(teams, now)
+  @side(pick).plans = expected[team.id].formations
 }
 
 fn Season.ask_for(self, wish: Wish) -> Ask {
@@ -315,6 +373,7 @@ fn Season.play(edit self, step: Step) {
       reply = lead().delete("{@team_path(pick)}/formations/{occasion}")
       expect reply.status() == if was_saved and not @side(pick).is_gone { 204 } else { 404 }
     }
+    :set_duties(pick, wanted) => @set_duties(pick, wanted)
     :window(wishes) => @send_window(wishes)
     :undo(back) => @undo(back)
   }
@@ -446,6 +505,11 @@ test "every rule holds in a season that has a little of everything" {
         :undo(0),
         :undo(0),
         :regrade(3, :poor),
+        :set_duties(0, [(:corners, :anyone(4)), (:captain, :anyone(5))]),
+        :set_duties(0, [(:penalties, :anyone(1)), (:captain, :anyone(3))]),
+        :set_duties(2, [(:free_kicks, :real_starter(0)), (:corners, :member(11))]),
+        :set_duties(2, [(:free_kicks, :real_starter(0)), (:corners, :real_starter(1))]),
+        :set_duties(3, [(:captain, :anyone(0)), (:corners, :anyone(0))]),
         :transfer(1, 1),
         :retire(5),
         :call_up(0, 1),
@@ -467,6 +531,7 @@ test "every rule holds in a season that has a little of everything" {
         :remove_formation(0, :away),
         :disband(1),
         :transfer(2, 1),
+        :set_duties(1, [(:captain, :anyone(0)), (:corners, :anyone(0))]),
         :disband(2),
       ],
     )
