@@ -142,6 +142,18 @@ def windows(teams, clubs, sides):
     call("DELETE", "/editions/2028")
 
 
+def set_every_duty(year, sheet):
+    """Gives all four duties to a starter who has none, in a team whose formations are all alike."""
+    first = next(iter(sheet["formations"].values()))
+    player = next(slot["player_id"] for slot in first["slots"] if slot["player_id"] not in first["duties"].values())
+    duties = dict.fromkeys(first["duties"], player)
+    path = f"/editions/{year}/teams/{sheet['id']}"
+    reply = call("PATCH", f"{path}/duties", duties, key="d1")
+    assert [len(each["duties"]) for each in reply["teams"][0]["formations"]] == [4] * len(sheet["formations"])
+    assert call("PATCH", f"{path}/duties", duties, key="d1") == reply
+    assert call("GET", path) == {**sheet, "formations": dict.fromkeys(sheet["formations"], {**first, "duties": duties})}
+
+
 def season():
     call("POST", "/editions", {"year": 2027})
     players = in_parallel(add_player, range(200 + CLUBS * 28))
@@ -163,6 +175,7 @@ def season():
     call("POST", "/editions", {"year": 2028})
     assert pages("/editions/2028/changes/teams") == pages("/editions/2028/changes/players") == []
     assert checked_sheets(2028, teams) == released
+    set_every_duty(2028, released[giant])
 
     moves = [(rng.choice(others), rng.choice(clubs)) for _ in range(CLUBS * 6)]
     in_parallel(lambda move: call("PUT", f"/editions/2028/players/{move[0]}/club", {"team_id": move[1]}), moves)
