@@ -58,10 +58,18 @@ Editors and leads can read `GET /editions` and `GET /editions/:year`, and use th
 | `POST /teams` | `{name, kind}`, where the kind is `club` or `national` |
 | `PATCH`, `DELETE /teams/:id` | `{name}` renames the team, and DELETE disbands it |
 | `PUT`, `DELETE /teams/:id/formations/:name` | `{slots, duties}`, as above. Any player or duty that's left out is chosen for you |
+| `PATCH /teams/:id/duties` † | One or more duties, each with a player's id. Sets them in all of the team's formations |
 | `GET /placeholders` | The teams that use placeholders or have no formation |
 | `GET /changes/players`, `GET /changes/teams` | What differs from the previous edition |
 
 A rating is 1 to 99. The positions are those in the example, `defensive_midfield` and `attacking_midfield`. The duties are `captain`, `penalties`, `free_kicks` and `corners`.
+
+### Setting duties
+    api PATCH /editions/2028/teams/1/duties '{"captain": 2, "penalties": 3}'
+
+The other duties stay as they are, and no slot changes. `teams` has the team, with just the formations and duties that changed, or is empty.
+
+A team with no formation gets 409 `no_formation`. An id that isn't in the squad gets 422 `not_in_squad`, and a placeholder's gets 409 `placeholder`, with the first deciding, in the order of the duties above. Otherwise a player who doesn't start in every formation gets 422 `not_in_lineup`, since a duty needs a slot. Save the other formations with that player in them first, or set the duty by saving just those that they start in.
 
 ### Transfer windows
     api POST /editions/2028/windows '{"name": "Summer", "moves": [{"player_id": 1, "action": "leave_club"}]}'
@@ -92,6 +100,11 @@ An undo gives the window's players back their teams, brings back those it retire
 - A preview calls nothing that writes. A window or an undo writes nothing until its plan has been worked out without a refusal.
 - The undo's checks pass just if each recorded player and team is as the record says the window left it.
 
+**Proved,** of setting duties, given the team that was read. That the repair which comes before every save then has nothing to do is only tested, as are each refusal's status and code.
+- A request is refused just if the team has no formation, or someone who's named isn't a real member of the squad who starts in every formation. The reason is the first that applies, in the order above.
+- Each duty that's named goes to its player in every formation, and no other duty, no slot and nothing else about the team changes.
+- The route writes only by saving the team in its path.
+
 **Proved,** of an entry in a report. Finding the teams and players to list is SQL, and is only tested, as are the entries of teams that were added or removed.
 - The comparison of two versions of a team lists a new name, and just the players, formations, slots and duties that differ, each slot and duty as it was and as it is. Each player has their own name, and is marked if they're a placeholder.
 - A player who differs from last year in any way has something in `what`. That it's the right word is only tested.
@@ -115,6 +128,7 @@ The database doesn't stop another program from putting a placeholder in two squa
 - That a transfer, a retirement, a change of positions or a copy is done whole or not at all. The first three are tried with a crash at each point. Other faults, such as lost replies, are sampled for a transfer, a retirement and a copy.
 - That a preview shows what saving does, that the order of the moves changes no lineup, and that an undo restores what its window changed and nothing else. The random seasons include all three.
 - That a window or its undo is saved whole or not at all. Crashes and other faults are sampled for both.
+- That duties are set in every formation or in none, that a refusal saves nothing, and that the reply shows all that changed. The random seasons include them, and crashes and other faults are sampled.
 - That a discard frees its draft's keys and no others, and that a retry is saved once in each draft. Every kind of edit is tried, and random orders of requests are compared with a plain model. This relies on a trigger on the library's table of keys, so run those tests after upgrading Stet.
 - That the list of accounts is complete, and shows no token or hash.
 - That editors can work at the same time, and that a token is in no row, no line of the log and no reply but its first.
