@@ -81,32 +81,36 @@ Bad moves get 422 `bad_moves`, whose `problems` has a `{move, code}` for each, n
 An undo gives the window's players back their teams, brings back those it retired, and restores each changed team's squad, slots, duties and placeholders. It gets 409 `changed_since` unless those teams' squads, members' positions and formations, and those players' teams, retirement and positions, are as the window left them. Names and ratings don't count, and stay as they are. So windows can be undone from the latest back.
 
 ## What's proved, and what isn't
-**Proved,** of a team as it's held in memory. That an edit saves every team that it affects, and that their rows are read and written back faithfully, is only tested.
-- Whenever a team is saved, each lineup has eleven different players from its squad, each able to play their position and exactly one in goal, and the captain and the duty takers are among them. No placeholder plays where a real reserve could, is captain beside a real starter, or takes a kick beside a real outfielder.
-- A repair leaves out no reserve who could have had a hole and has a higher rating than the replacement, or has the same and was entered first.
-- A vacant captaincy goes to the best-rated real starter, and a vacant kick to the best-rated real outfielder, with ties to the first entered. The goalkeeper never inherits a kick.
-- A repair keeps the same formations in the same shapes, each starter who can stay, and the duties of the real players who are in the lineup. A placeholder gives up its slot only to a real player. A repair adds, removes and changes no real player, and leaves no placeholder that isn't in a lineup.
+The proofs are about the server's own code, and can't see what a SQL statement does. So wherever a rule below is proved, it's only tested that the right rows are read and written back, and that the route applies the rule and sends the right reply, status and code.
 
-**Proved,** of what the routes call. A proof can't see what a SQL statement does.
-- Joining or leaving a club saves only teams that the database said were clubs, and a national side's moves save only national sides. Those two lookups are only tested.
-- Saving a team writes only through tables that are narrowed to that team and year, apart from the counter of player ids. That the four narrowing conditions in src/access.stet are right is only tested.
-- Every route but `GET /healthz` needs a sign-in. Those that manage accounts, or start, release or discard an edition, need a staff role. That only a lead has one is only tested, as is finding a token's account and role.
-- A route saves nothing until the same transaction has checked its token again. That this check refuses a token that was replaced or whose account was removed, and holds off either until the commit, is only tested.
+**Proved, of lineups and repairs.** That an edit repairs every team that it affects is only tested.
+- Whenever a team is saved, each lineup has eleven different players from its squad, each able to play their position and exactly one in goal. The captain and the duty takers are among them.
+- No placeholder plays where a real reserve could, is captain beside a real starter, or takes a kick beside a real outfielder.
+- Whoever fills a hole is rated above every reserve who could play there and is left out, with ties to the first entered.
+- A vacant captaincy goes to the best-rated real starter, and a vacant kick to the best-rated real outfielder, with ties to the first entered. The goalkeeper never inherits a kick.
+- A repair keeps the same formations in the same shapes, each starter who can stay, and the duties of the real players who are in the lineup. A placeholder gives up its slot only to a real player.
+- A repair adds, removes and changes no real player, and leaves no placeholder that isn't in a lineup.
+
+**Proved, of who may change what.**
+- Outside a window, joining or leaving a club saves only clubs, and joining or leaving a national side saves only national sides. Looking up a team's kind is only tested.
+- Saving a team writes only through that team's and year's part of each table, apart from the counter of player ids. The SQL that picks those parts, in src/access.stet, is only tested.
+- Every route but `GET /healthz` needs a sign-in. Those that manage accounts, or start, release or discard an edition, need a lead's role. Finding a token's account and role, and that an editor's role doesn't pass for a lead's, are only tested.
+- A route saves nothing until the same transaction has checked its token again. It's only tested that this check refuses a token that has ended, and keeps a good one from ending until the commit.
 - Starting an edition locks the new draft, as an edit does. That this ties the request's key to the draft is only tested.
 
-**Proved,** of a window and its undo, given the players and teams that were read. Reading them, recording the window, and moving the players into and out of the squads are only tested.
+**Proved, of windows and undos.**
 - `problems` lists just the bad moves, in order, each with the first code that applies.
-- Each player ends up with the club, national side and retirement that their moves give, whatever the order, and keeps any that no move of theirs changes. So a club move leaves their national side alone.
-- A preview calls nothing that writes. A window or an undo writes nothing until its plan has been worked out without a refusal.
-- The undo's checks pass just if each recorded player and team is as the record says the window left it.
+- A window works out each player's club, national side and retirement just as their moves say, whatever the order, and keeps any that no move of theirs changes. Carrying that out is only tested. That includes choosing which squads to change, and so that a window's club move leaves the national sides alone.
+- A preview writes nothing. A window or an undo writes nothing until all of it has been worked out without a refusal.
+- An undo finds a player or a team unchanged just if they match what the window recorded. Making that record, noticing a disbanded team, and putting the squads back are only tested.
 
-**Proved,** of setting duties, given the team that was read. That the repair which comes before every save then has nothing to do is only tested, as are each refusal's status and code.
-- A request is refused just if the team has no formation, or someone who's named isn't a real member of the squad who starts in every formation. The reason is the first that applies, in the order above.
-- Each duty that's named goes to its player in every formation, and no other duty, no slot and nothing else about the team changes.
-- The route writes only by saving the team in its path.
+**Proved, of setting duties.**
+- Given a well-formed request for a team in a draft, the check refuses it just if the team has no formation, or someone who's named isn't a real member of the squad who starts in every formation. The reason is the first that applies, in the order under "Setting duties".
+- Each duty that's named goes to its player in every formation, and nothing else about the team changes. The team is then repaired, as before every save, and it's only tested that this repair changes nothing.
+- No other team is saved.
 
-**Proved,** of an entry in a report. Finding the teams and players to list is SQL, and is only tested, as are the entries of teams that were added or removed.
-- The comparison of two versions of a team lists a new name, and just the players, formations, slots and duties that differ, each slot and duty as it was and as it is. Each player has their own name, and is marked if they're a placeholder.
+**Proved, of an entry in a report.** Finding the teams and players to list is only tested, as are the entries of teams that were added or removed.
+- A changed team's entry shows any new name, and just the players, formations, slots and duties that differ, each slot and duty as it was and as it is. Each player has their own name, and is marked if they're a placeholder.
 - A player who differs from last year in any way has something in `what`. That it's the right word is only tested.
 - A team on the placeholder list shows all of its placeholders, each with just the formations that use it. The rest of its entry is only tested.
 
