@@ -1,5 +1,40 @@
 # Reviews
 
+## 2027-01-09, second review, of 20f17db
+**One small bug found.** It concerns tokens, and no roster was wrong or lost.
+
+### Bug: a retried request for a token is done again, and ends a token that's in use
+**Input,** as the admin on an empty database:
+1. `POST /accounts` with `{"name": "ed", "role": "editor"}` and `Idempotency-Key: a1`. That's account 2.
+2. `POST /accounts/2/token` under the key `t1`. Its token, A, signs in.
+3. Send request 2 again, under `t1`.
+4. `POST /accounts/2/token` under `t2`, for token C. Then send request 2 once more, as a delayed retry.
+5. `POST /accounts/2/token` under `a1`.
+
+**The right answer:** the retries in 3 and 4 change nothing, so A still works after 3, and C after 4. Request 5 gets 409. README.md says that a write that's retried with the same key "is done once". NOTES.md says that a different request under a used key "gets 409, whatever its route", and its only exception is a preview.
+
+**What the program did:** each retry got 201 with a new token. A got 401 after 3, and C got 401 after 4, so a duplicate request locks out an editor who has just been given a token. Request 5 got 201 too.
+
+A comment on the route shows that it ignores keys on purpose, and README.md also says that a token is in no reply but its first. So the owner may prefer this behavior, but neither document tells a client of it.
+
+### What was tried
+All of it went through the built server, on Postgres, and looks where the review below didn't.
+- **Upgrades:** databases with a released edition and a draft, made by three earlier builds (e8bc1e6, ba71875 and d5e4fe0), with two new copies starting at once. Rosters and reports were the same afterward, and a stored admin token had ended.
+- **A backup:** after `pg_dump` and `pg_restore`, an earlier window was undone exactly. The restored database refused 18 kinds of bad direct write.
+- **A window of 10,000 moves, interrupted:** the client hung up, the database ended the session, and the server was sent SIGTERM, or frozen. Each time it was saved once, counting the retry, and its undo restored every row.
+- **Other callers:** 60 stalled uploads and a reply that's never read held up no edit. Forty readers of the reports at once all got 200.
+- **Age:** 25 editions of 20,000 players and 1,000 teams. The last was as quick as the first to copy, edit and report on.
+- **Imports:** full-size leagues entered in different orders, after a discard, and with national sides added years later (10, below).
+- **Size:** 800 teams of 50 formations with the longest names, most of which were entered by SQL. A window's 80 MB record was saved in 210 s and undone in 205 s. The copy took 77 s.
+- **Input:** formations named like SQL's or a URL's own syntax, through a window and its undo. Searches beyond ASCII, malformed PATCH bodies, paths close to a discard's, spellings of `allow_unfinished`, and empty, long and expired keys.
+
+### More known gaps, for the owner to decide
+Each was seen. The numbers go on from the review below, whose gaps are still open.
+
+10. **The players' report can be very slow just after a first import.** Import a trial league as 2027, discard it, start 2028, and at once import 12,000 players with their clubs. One page of `/changes/players` took 17 s, and then 19 s. Within a minute, once Postgres had refreshed its statistics, it took 0.04 s.
+11. **The upgrade that README.md warns of can lose or repeat a retry,** for a day, if the old build's discards kept their keys. A lead renames a team under a key. After the upgrade, a discard and a new start, the retry gets 204, and the team keeps its old name. Also, retrying the request that added an account which has since had a token adds a second account.
+12. **A retirement ignores its body.** `PUT /players/1/retirement` with `{"is_retired": false}` retires the player, with 200. Should a route that takes no body refuse one?
+
 ## 2027-01-09, of f215784
 **No bug found.**
 
