@@ -1,8 +1,7 @@
 import keys
 import tasks
 import server/scenarios { Reply, TestClient, anonymous }
-import server/test_db
-import ./helpers { contents_of, lead, set_up_league, with_server }
+import ./helpers { contents_of, keep_draft_busy, lead, set_up_league, with_server }
 
 with scenarios, Keys, keys.KeyChecks = helpers.fake_keys()
 
@@ -52,16 +51,6 @@ test "no route lets a token write once it has been replaced, or its account remo
 
     expect let_in == [] and contents_of(2027) == before
   })
-}
-
-// Holds the draft's lock, as a long edit would.
-fn keep_draft_busy(year: Int, time: Duration) {
-  until = Clock.monotonic() + time
-  with db.Pool = db.new_pool(), db.Db = test_db.of_scene() {
-    db.transaction(tx => {
-      while Clock.monotonic() < until { _ = access.lock_draft(edit tx, year) }
-    })
-  }
 }
 
 fn all_editions() -> (Text, List<Text>) { (lead().get("/editions").body, contents_of(2027)) }

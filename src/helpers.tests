@@ -112,3 +112,13 @@ pub fn contents_of(year: Int) -> List<Text> {
   )
   sheets + [lead().get("/editions/{year}/players").body]
 }
+
+// Holds the draft's lock, as a long edit would.
+pub fn keep_draft_busy(year: Int, time: Duration) {
+  until = Clock.monotonic() + time
+  with db.Pool = db.new_pool(), db.Db = test_db.of_scene() {
+    db.transaction(tx => {
+      while Clock.monotonic() < until { _ = access.lock_draft(edit tx, year) }
+    })
+  }
+}
