@@ -11,7 +11,7 @@
 5. A hole goes to the best-rated reserve who can play there. A placeholder is marked as one, and plays only where no reserve can.
 6. A repair leaves alone each starter who can stay, and every captain and duty taker is in the lineup.
 7. The lead's reports miss no team that uses a placeholder, and no change from last year.
-8. An account has at most one token. Once its replacement or the account's removal has been answered, nothing more is saved with it.
+8. An account has at most one token. Once its replacement has been answered, nothing more is saved with it. Once an account's removal has been answered, neither its token nor any that came from it signs in or saves anything.
 9. An edit never gets the reply of one made to a discarded draft, and a retry is never saved twice in one draft, for the day that its key lasts.
 10. The list of accounts shows every account that can sign in, and never a token or its hash.
 11. A transfer window, or its undo, is saved whole or not at all, and the order of its moves makes no difference to any roster.
@@ -49,6 +49,6 @@
 - There's one draft at a time, so "last year" never shifts under a report. Its year is later than the last edition's, though not always the next.
 - A release with placeholders needs the lead's say-so, since it can't be undone.
 - The reports compare two editions, so they show where things stand, and not the edits that led there. The first edition is compared with an empty one. Slots are numbered from 0, and placeholders appear only in the teams' report.
-- Replacing a token or removing an account waits for that account's writes that have begun. A write that's too late gets 401.
+- Replacing a token or removing an account waits for the writes that have begun with any token that it ends. A write that's too late gets 401. Those two kinds of request also take turns with each other, so one that's waiting holds up the rest.
 - A lead may remove any account but account 1, even their own. Its edits stay, and so do the accounts that it added. Its id is never used again, and gets 404 as an unknown one does.
 - A name has 1 to 100 characters, and a formation's has no slash or control character, and isn't `.` or `..`. A squad has at most 200 real players, and a team at most 50 formations.

@@ -35,7 +35,7 @@ Every request but `GET /healthz` needs a bearer token. A list comes as `{"items"
 |-|-|
 | `GET /accounts` | Each account's `id`, `name`, `role` and `has_token` |
 | `POST /accounts` | `{name, role}`, where the role is `editor` or `lead` |
-| `DELETE /accounts/:id` | Removes the account, and ends its token. It refuses account 1 |
+| `DELETE /accounts/:id` | Removes the account, and ends its token and every token that came from it (see Tokens). It refuses account 1 |
 | `POST /accounts/:id/token` | Gives the account a new token, and ends its last. It refuses account 1, whose token is `ADMIN_TOKEN`. To end that, change the setting and restart each copy |
 | `POST /editions` | `{year}`. Starts a draft, as a copy of the latest edition |
 | `POST /editions/:year/release` | If any team is on the placeholder list, it needs `?allow_unfinished=true` |
@@ -63,6 +63,11 @@ Editors and leads can read `GET /editions` and `GET /editions/:year`, and use th
 | `GET /changes/players`, `GET /changes/teams` | What differs from the previous edition |
 
 A rating is 1 to 99. The positions are those in the example, `defensive_midfield` and `attacking_midfield`. The duties are `captain`, `penalties`, `free_kicks` and `corners`.
+
+### Tokens
+Removing an account also ends every token that it handed out, every token handed out using one of those, and so on, even if a token in between has since been replaced. Their accounts stay, with `has_token` false, and can be given new tokens. Replacing a token ends just that one.
+
+A token from a build that didn't record who handed it out counts as handed out by the admin, so replace any that you doubt. Stop such a build's copies when you upgrade, since they neither keep that record nor follow it.
 
 ### Setting duties
     api PATCH /editions/2028/teams/1/duties '{"captain": 2, "penalties": 3}'

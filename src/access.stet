@@ -85,6 +85,25 @@ pub Lead is verbs.Caller<Login> {
   }
 }
 
+// The right to hand out a token or remove an account. These requests take turns, by locking the
+// admin's row, or a removal could miss a token that was being handed out. They wait for that before
+// they hold their own account, which the one whose turn it is may need.
+pub check TokenKeeper { pub lead: Lead, pub account_id: Int }
+
+pub TokenKeeper is verbs.Caller<Login> {
+  checks = ["token", "turn"]
+  fn admit(take by: Staff<Login>, _given: (), edit tx: Tx) -> TokenKeeper {
+    if not is_read_only(edit tx) {
+      all = Accounts.whole().for_staff(by)
+      _ = row.required(tx.one<Int>("select id from {all} where id = {admin_id} for no key update"))
+    }
+
+    caller = http.caller_of_staff(by)
+    hold_token(edit tx, caller)
+    TokenKeeper { account_id: caller.id.account_id, lead: Lead { staff: by } }
+  }
+}
+
 // ## Editions
 
 // The right to change an edition. It was found to be a draft, and is locked until the transaction

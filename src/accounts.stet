@@ -8,7 +8,7 @@ import server/http { Created, Staff }
 import server/owned
 import server/row
 import server/verbs { Verbs }
-import ./access { Lead, Login, Role }
+import ./access { Lead, Login, Role, TokenKeeper }
 
 pub fn add_routes(edit router: http.Router<Login>) {
   claim before http.Router.adds(_, route, _) { route.entry is :staff }
@@ -45,18 +45,31 @@ fn add_account(lead: Lead, edit tx: Tx, new: NewAccount) -> Created<Added> {
     """)))
 }
 
-// No edit or other account refers to this row, and its id came from a sequence. Deleting it waits
-// for any write that holds its token.
-fn remove(lead: Lead, edit tx: Tx, id: Int) {
+// The id came from a sequence, so it's never used again. Each statement waits for any write that
+// holds a token that it ends.
+fn remove(keeper: TokenKeeper, edit tx: Tx, id: Int) {
   refuse_admin(id)
-  tx.must_change("delete from {access.accounts_for(lead)} where id = {id}")
+  accounts = access.accounts_for(keeper.lead)
+  tx.must_change("delete from {accounts} where id = {id}")
+  tx.execute("""
+    update {accounts} set token_hash = null, token_sources = default where {id} = any(token_sources)
+    """)
 }
 
 // The account's last token stops working. `must_change` fails with 404 if no row matches.
-fn replace_token(lead: Lead, edit tx: Tx, id: Int) -> http.Response {
+fn replace_token(keeper: TokenKeeper, edit tx: Tx, id: Int) -> http.Response {
   refuse_admin(id)
+  accounts = access.accounts_for(keeper.lead)
+  sources = tx.all<Int>("""
+    select distinct unnest(token_sources || id) from {accounts} where id = {keeper.account_id}
+    """)
+
   token = auth.new_token()
-  tx.must_change("update {access.accounts_for(lead)} set token_hash = {token.hash} where id = {id}")
+  tx.must_change("""
+    update {accounts} set token_hash = {token.hash}, token_sources = {sources}::bigint[]
+    where id = {id}
+    """)
+
   http.json_with_token(201, "token", token)
 }
 

@@ -139,7 +139,7 @@ test "only a lead sees or removes accounts" {
   })
 }
 
-test "a removal ends one token, leaves that account's work, and doesn't free its id" {
+test "a removal leaves that account's work and the accounts it added, and doesn't free its id" {
   with_server(() => {
     _ = set_up_league()
     (bo, spare) = add_bo_and_spare()
@@ -147,9 +147,8 @@ test "a removal ends one token, leaves that account's work, and doesn't free its
     edited = contents_of(2027)
 
     end_token(2, :removed)
-    expect bo.get("/editions").status() == 401 and spare.get("/editions").status() == 200
+    expect bo.get("/editions").status() == 401 and spare.get("/editions").status() == 401
     end_token(3, :removed)
-    expect spare.get("/editions").status() == 401
     expect ids_in(lead().get("/accounts")) == [1, 4] and contents_of(2027) == edited
 
     end_token(4, :removed)

@@ -234,5 +234,11 @@ pub Migrations is db.Schema {
     db_rules.on_insert("transfer_window_added_to_draft", "transfer_window", added_to_draft),
     db_rules.on_update("transfer_window_changed_in_draft", "transfer_window", changed_in_draft),
     db_rules.on_delete("transfer_window_removed_from_draft", "transfer_window", removed_from_draft),
+    // The accounts that a token came from: the one that handed it out, and that one's token's
+    // sources at the time. An earlier token has none, so it lasts as one from the admin does.
+    db.step(
+      "add_token_sources",
+      "alter table account add column token_sources bigint[] not null default array[]::bigint[]",
+    ),
   ]
 }

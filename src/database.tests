@@ -105,6 +105,21 @@ test "the admin's account can't store a token, and loses one that it had before 
   })
 }
 
+test "a token from before their sources were kept counts as the admin's" {
+  inserts: [Sql] = [
+    "insert into account (name, role, token_hash) values ('ana', 'lead', sha256('a token for Ana'))",
+    "insert into account (name, role, token_hash) values ('bo', 'lead', sha256('a token for Bo'))",
+    "insert into account (name, role) values ('cy', 'editor')",
+  ]
+
+  test_db.run(main.main, Migrations.steps[..38], inserts: inserts, () => {
+    token = with_token("ana", "a token for Ana").post("/accounts/4/token", "").text_at("token")
+    expect lead().delete("/accounts/2").status() == 204
+    expect with_token("bo", "a token for Bo").get("/editions").status() == 200
+    expect with_token("cy", token).get("/editions").status() == 401
+  })
+}
+
 // A lineup is only whole with all of its slots, so these each write two kinds of row.
 const add_formation: Sql = """
   with added as (
