@@ -1,4 +1,5 @@
 // A player's id never comes to mean somebody else.
+import json { Json }
 import keys
 import server/scenarios
 import ./helpers {
@@ -56,4 +57,88 @@ test "a copy keeps its players' ids, and numbers a new placeholder after a disca
       expect lead().get("/editions/2029/players/{id}").status() == 404
     }
   })
+}
+
+// ## Any order of requests
+// Most of these can number a player or a placeholder, or delete the one with the highest id.
+
+type Step =
+  | sign_goalkeeper
+  | save_formation
+  | remove_formation
+  | retire
+  | save_window
+  | undo_window
+  | discard
+  | release
+  | restart_server
+
+data Listed is Json { id: Int }
+
+fn ids_in(year: Int) -> List<Int> {
+  page = lead().get("/editions/{year}/players")
+  json.decode<List<Listed>>(page.json_at("items")).map(each => each.id)
+}
+
+// There's always a draft, which has the club 1. `signed` is the latest goalkeeper, who may be gone.
+data League { year: Int = 2028, signed: Int = 0, window: Int = 0 }
+
+fn League.start_next(edit self) {
+  @year += 1
+  expect start_edition(@year).status() == 201
+}
+
+// A request may be refused, as when there's nothing to remove or undo.
+fn League.play(edit self, step: Step) {
+  path = "/editions/{@year}"
+  match step {
+    :sign_goalkeeper => {
+      @signed = add_player(@year, 70, [:goalkeeper])
+      expect transfer_to(@year, @signed, 1).status() == 200
+    }
+    :save_formation => expect save_formation(@year, 1, "Home", open_plan()).status() == 200
+    :remove_formation => _ = lead().delete("{path}/teams/1/formations/Home")
+    :retire => _ = lead().put("{path}/players/{@signed}/retirement", "")
+    :save_window => {
+      reply = lead().post("{path}/windows", window_of([ask("retire", @signed)]))
+      if reply.status() == 201 { @window = reply.int_at("id") }
+    }
+    :undo_window => _ = lead().delete("{path}/windows/{@window}")
+    :discard => {
+      discard(@year)
+      @start_next()
+    }
+    :release => {
+      expect release_edition(@year).status() == 200
+      @start_next()
+    }
+    :restart_server => restart_server()
+  }
+}
+
+fn play(steps: [Step]) {
+  _ = (start_edition(2027), add_team(2027, "Rovers", :club), release_edition(2027))
+  _ = start_edition(2028)
+  var league = League {}, highest = 0, released = List<Int>()
+  for step in steps {
+    before = ids_in(league.year)
+    league.play(step)
+    after = ids_in(league.year)
+    if step == :release { released = before }
+    if step is :discard | :release {
+      expect after == released
+    } else {
+      // An undo brings back placeholders that were saved before, and any other arrival is new.
+      expect after.all(id => before.has(id) or (id > highest) == (step != :undo_window))
+    }
+
+    highest = max(highest, after.max() else 0)
+  }
+}
+
+test "each new player or placeholder has a higher id than any that was ever saved" (
+  steps: [Step; 24],
+) {
+  set_time_limit(5m)
+  with_server(() => play(steps))
 }
