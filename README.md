@@ -64,6 +64,8 @@ Editors and leads can read `GET /editions` and `GET /editions/:year`, and use th
 
 A rating is 1 to 99. The positions are those in the example, `defensive_midfield` and `attacking_midfield`. The duties are `captain`, `penalties`, `free_kicks` and `corners`.
 
+A new player or placeholder gets a higher id than any that was saved before, in any edition or discarded draft. A preview uses up none, and an undo restores its placeholders' own. Ids from drafts that were discarded before the upgrade to this rule may come up once more.
+
 ### Tokens
 Removing an account also ends every token that it handed out, every token handed out using one of those, and so on, even if a token in between has since been replaced. Their accounts stay, with `has_token` false, and can be given new tokens. Replacing a token ends just that one.
 

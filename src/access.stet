@@ -151,7 +151,8 @@ pub Viewed is verbs.Caller<Login> {
 }
 
 // Players' ids come from a counter and not a sequence, so that a repair can number its placeholders
-// without asking the database. The draft's lock protects it.
+// without asking the database. The draft's lock protects it, and a new draft's starts above every
+// id that has been saved (database.stet).
 pub fn next_player_id(edit tx: Tx, year: Int) -> Int {
   row.required(tx.one<Int>("select next_player_id from {editions()} where year = {year}"))
 }

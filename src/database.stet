@@ -240,5 +240,22 @@ pub Migrations is db.Schema {
       "add_token_sources",
       "alter table account add column token_sources bigint[] not null default array[]::bigint[]",
     ),
+    // A draft's counter of player ids goes when it's discarded. So player_counter keeps the highest
+    // that any edition's has reached, and none starts or is set below that.
+    db.step(
+      "player_ids_outlast_their_draft",
+      """
+        create function skip_used_player_ids() returns trigger language plpgsql as $$
+          begin
+            update player_counter set next_id = greatest(next_id, new.next_player_id)
+              returning next_id into new.next_player_id;
+            return new;
+          end $$;
+        create trigger skip_used_player_ids before insert or update of next_player_id on edition
+          for each row execute function skip_used_player_ids();
+        create table player_counter (next_id bigint not null);
+        insert into player_counter select coalesce(max(next_player_id), 1) from edition
+        """,
+    ),
   ]
 }

@@ -120,6 +120,18 @@ test "a token from before their sources were kept counts as the admin's" {
   })
 }
 
+test "a draft from before ids outlasted a discard doesn't give its ids back" {
+  inserts: [Sql] = [
+    "insert into edition (year, next_player_id, released_at) values (2027, 5, now())",
+    "insert into edition (year, previous_year, next_player_id) values (2028, 2027, 9)",
+  ]
+
+  test_db.run(main.main, Migrations.steps[..38], inserts: inserts, () => {
+    expect lead().delete("/editions/2028").status() == 204 and start_edition(2028).status() == 201
+    expect add_player(2028, 50, [:striker]) == 9
+  })
+}
+
 // A lineup is only whole with all of its slots, so these each write two kinds of row.
 const add_formation: Sql = """
   with added as (

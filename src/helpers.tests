@@ -2,6 +2,7 @@
 // and clock.
 import json
 import keys { FakeKeys }
+import sql
 import server/db { Schema }
 import server/scenarios { Reply, TestClient, as_user }
 import server/test_db
@@ -120,5 +121,11 @@ pub fn keep_draft_busy(year: Int, time: Duration) {
     db.transaction(tx => {
       while Clock.monotonic() < until { _ = access.lock_draft(edit tx, year) }
     })
+  }
+}
+
+pub fn execute(statement: Sql) {
+  with db.Pool = db.new_pool(), db.Db = test_db.of_scene() {
+    db.transaction(tx => tx.execute(db.unchecked(statement)))
   }
 }

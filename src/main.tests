@@ -34,14 +34,16 @@ test "whatever fails, a transfer is done whole or not at all" {
   })
 }
 
-// A discarded draft's ids are used again, so a first try with no faults shows just what "whole" is.
+// A first try with no faults shows just what "whole" is, once the player ids are wound back.
 fn expect_whole_or_nothing(faults: [sim.FaultKind], request: fn() -> Reply) {
   _ = set_up_league()
   _ = (release_edition(2027), start_edition(2028))
   before = contents_of(2028)
   expect request().int_at("teams.size") == 2
   whole = contents_of(2028)
-  expect lead().delete("/editions/2028").status() == 204 and start_edition(2028).status() == 201
+  expect lead().delete("/editions/2028").status() == 204
+  helpers.execute("update player_counter set next_id = (select next_player_id from edition)")
+  expect start_edition(2028).status() == 201
 
   reply = simulate(only: faults, () => request())
   after = contents_of(2028)

@@ -1,13 +1,12 @@
 // An Idempotency-Key is remembered for a day, or until the draft that it was used in is discarded.
 import json
 import keys
-import sql
 import tasks
-import server/db
 import server/scenarios { Reply, TestClient }
 import server/test_db
 import ./helpers {
-  add_editor, contents_of, lead, release_edition, set_up_league, start_edition, with_server,
+  add_editor, contents_of, execute, lead, release_edition, set_up_league, start_edition,
+  with_server,
 }
 import ./samples
 import ./database
@@ -68,10 +67,10 @@ test "a discarded draft's key is refused or carried out as if it had never been 
     _ = run_import()
     discard(2027)
     expect sign(keyed("p1"), "Ivo Brandt").status() == 404
-    expect start_edition(2027).status() == 201 and sign(lead(), "Teo Marsh").int_at("id") == 1
+    expect start_edition(2027).status() == 201 and sign(lead(), "Teo Marsh").int_at("id") == 2
 
     ivo = sign(keyed("p1"), "Ivo Brandt")
-    expect ivo.status() == 201 and ivo.int_at("id") == 2
+    expect ivo.status() == 201 and ivo.int_at("id") == 3
     expect sign(keyed("p1"), "Max Orr").status() == 409
     expect names_at("/editions/2027/players") == ["Teo Marsh", "Ivo Brandt"]
   })
@@ -173,12 +172,6 @@ test "whatever fails, a draft and its keys are discarded together or not at all"
 }
 
 // ## Keys from an earlier build
-
-fn execute(statement: Sql) {
-  with db.Pool = db.new_pool(), db.Db = test_db.of_scene() {
-    db.transaction(tx => tx.execute(db.unchecked(statement)))
-  }
-}
 
 test "an import from before keys went with their draft is freed by its discard" {
   with_server(() => {

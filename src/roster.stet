@@ -257,8 +257,6 @@ fn insert_formation(edit tx: Tx, rows: TeamDraft, name: Str, saved: Formation) {
 // Fills an empty draft with an exact copy of another edition, ids included.
 pub fn copy_from(edit tx: Tx, draft: Draft, source: Int) {
   year = draft.year
-  next_id = access.next_player_id(edit tx, source)
-  access.set_next_player_id(edit tx, draft, next_id)
   tx.execute("""
     insert into {draft.players()} (year, id, name, positions, rating, is_placeholder, is_retired)
     select {year}, id, name, positions, rating, is_placeholder, is_retired
