@@ -294,6 +294,38 @@ test "every edit is saved once in each draft that it's sent to" {
   })
 }
 
+// ## Every other write
+
+// Each suits a new draft for 2027, in this order.
+const leads_writes: List<(Str, Str, Str)> = [
+  ("POST", "/accounts", `{"name":"Ana","role":"editor"}`),
+  ("POST", "/accounts/:id/token", ""),
+  ("DELETE", "/accounts/:id", ""),
+  ("DELETE", "/editions/:year", ""),
+  ("POST", "/editions", `{"year":2027}`),
+  ("POST", "/editions/:year/release", ""),
+]
+
+// With the test above, this covers every route that saves anything.
+test "the retry of a lead's write changes no row, and its key is refused for another request" {
+  with_server(() => {
+    for (method, pattern) in scenarios.served_routes() {
+      is_listed = leads_writes.any(write => write.0 == method and write.1 == pattern)
+      expect is_listed or method == "GET" or pattern.starts_with("/editions/:year/")
+    }
+
+    _ = start_edition(2027)
+    for number, (method, pattern, body) in leads_writes {
+      (client, path) = (keyed("w{number}"), pattern.replace(":id", "2").replace(":year", "2027"))
+      expect client.call(method, path, body).status() < 300
+      rows = test_db.read_rows()
+      _ = client.call(method, path, body)
+      expect test_db.read_rows() == rows
+      expect client.post("/accounts", `{"name":"Bo","role":"lead"}`).text_at("code") == "key_reused"
+    }
+  })
+}
+
 // ## Any order of requests
 // Two leads send them, beside a model that's written from the rules in NOTES.md.
 
