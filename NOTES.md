@@ -20,6 +20,7 @@
 14. Setting duties changes no slot, no squad, no other team and no duty that wasn't named.
 15. A refused request to set duties saves nothing, and an accepted one's reply shows all that it changed.
 16. A player id never comes to mean somebody else.
+17. A request for a token is done once, for the day that its key lasts.
 
 ## Other rules that a user would notice
 - The sport is football, so a lineup has eleven slots, of which one is the goalkeeper's.
@@ -44,8 +45,8 @@
 - A player has no nationality, so any national side may call them up. A move takes them out of their last team of that kind.
 - A new team has no formation. Real players are never deleted: a retired one stays in later editions, marked as retired, and a disbanded team's stay without that team.
 - Players and teams keep their ids from year to year.
-- An `Idempotency-Key` belongs to the account that sent it, and is remembered for a day. Until then a retry gets the first reply, and a different request under that key gets 409, whatever its route. An edit's edition is looked at first: if that refuses it, a retry of one that's saved gets 409 `already_done`, and any other gets the refusal.
-- A discard frees the keys of the request that started the draft and of every edit to it, whoever sent them. Its own key stays, and so do those used for accounts.
+- An `Idempotency-Key` belongs to the account that sent it, and is remembered for a day. Until then a retry gets the first reply, unless that had a token or was too large to keep, and a different request under that key gets 409, whatever its route. An edit's edition is looked at first: if that refuses it, a retry of one that's saved gets 409 `already_done`, and any other gets the refusal.
+- A discard frees the keys of the request that started the draft and of every edit to it, whoever sent them. Its own key stays, and so do those used for accounts and their tokens.
 - A key that was used in a released edition isn't freed, so in the next it's refused with 409 until its day is over.
 - There's one draft at a time, so "last year" never shifts under a report. Its year is later than the last edition's, though not always the next.
 - A release with placeholders needs the lead's say-so, since it can't be undone.

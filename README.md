@@ -29,7 +29,7 @@ It listens on 127.0.0.1:8080, unless `HOST` and `PORT` say otherwise. Several co
 When you upgrade from a build whose discards kept their keys, stop its copies first. It didn't record what each `Idempotency-Key` was for, so its last day's keys all go with the open draft, or at once if there's none. Two kinds stay for the rest of their day: one that added an account which has had no token yet, and any of a lead's that got 204. That may be a discard's, but if it's an edit's, a retry in a new draft still gets its old reply.
 
 ## The API
-Every request but `GET /healthz` needs a bearer token. A list comes as `{"items", "next"}`: pass `next` as `?after=` for the following page, and `?limit=` for shorter ones. A write that's retried with the same `Idempotency-Key` header is done once, unless its draft has been discarded since, which makes the key new. The retry gets the first reply, or 409 `already_done` if that was over 1 MiB (1,048,576 bytes), as a large window's can be. An error is `{"error"}`, with a `code` if a rule refused the request.
+Every request but `GET /healthz` needs a bearer token. A list comes as `{"items", "next"}`: pass `next` as `?after=` for the following page, and `?limit=` for shorter ones. A write that's retried with the same `Idempotency-Key` header is done once, unless its draft has been discarded since, which makes the key new. The retry gets the first reply, or 409 `already_done` if that had a token or was over 1 MiB (1,048,576 bytes), as a large window's can be. An error is `{"error"}`, with a `code` if a rule refused the request.
 
 | For leads only | |
 |-|-|
@@ -67,6 +67,8 @@ A rating is 1 to 99. The positions are those in the example, `defensive_midfield
 A new player or placeholder gets a higher id than any that was saved before, in any edition or discarded draft. A preview uses up none, and an undo restores its placeholders' own. Ids from drafts that were discarded before the upgrade to this rule may come up once more.
 
 ### Tokens
+A token is shown only once. A retry under the same `Idempotency-Key` changes nothing, and gets 409 `already_done`, so if you lost the reply, ask again under a new key. With no key, each request gives a new token.
+
 Removing an account also ends every token that it handed out, every token handed out using one of those, and so on, even if a token in between has since been replaced. Their accounts stay, with `has_token` false, and can be given new tokens. Replacing a token ends just that one.
 
 A token from a build that didn't record who handed it out counts as handed out by the admin, so replace any that you doubt. Stop such a build's copies when you upgrade, since they neither keep that record nor follow it.

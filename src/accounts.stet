@@ -17,8 +17,8 @@ pub fn add_routes(edit router: http.Router<Login>) {
   router.change("POST /accounts", add_account)
   router.change("DELETE /accounts/:id", remove)
 
-  // A token is never stored, so a retry can't be sent the same one. It gets a new one.
-  router.change("POST /accounts/:id/token", replace_token, key: :ignored)
+  // A reply that has a token is never stored, so its retry gets 409 `already_done`.
+  router.change("POST /accounts/:id/token", replace_token)
 }
 
 data Account is Json, Row { id: Int, name: Text, role: Role, has_token: Bool }

@@ -121,7 +121,7 @@ test "a token is in no later reply, no row and no line of the log" {
       client.post("/accounts/{id}/token", ""),
     ]
 
-    expect replies.map(reply => reply.status()) == [200, 403, 401, 200, 201]
+    expect replies.map(reply => reply.status()) == [200, 403, 401, 200, 409]
     for secret in [token, helpers.admin_token] {
       expect not replies.any(reply => reply.contains(secret)) and not since.was_logged(secret)
       expect not test_db.read_rows().any(row => row.value.contains(secret))
