@@ -1,7 +1,9 @@
 // No write goes ahead with a body that it doesn't understand.
 import keys
-import server/scenarios { anonymous }
+import server/scenarios { BodyType, anonymous }
+import server/test_db
 import ./helpers { add_editor, lead, set_up_league, with_server }
+import ./window_league { ask, window_of }
 
 with scenarios, Keys, keys.KeyChecks = helpers.fake_keys()
 
@@ -27,5 +29,61 @@ test "a write that takes no body refuses one, after any 401 or 403" {
 
     expect lead().put("{ivo}/retirement", `{}`).status() == 200
     expect lead().delete("{ivo}/retirement").status() == 204
+  })
+}
+
+// Afterward each path of `path_for` names something that exists.
+fn set_up_every_route() {
+  _ = (set_up_league(), add_editor("ann"))
+  for _ in 0..2 {
+    expect lead().post("/editions/2027/windows", window_of([ask("retire", 3)])).status() == 201
+  }
+}
+
+fn path_for(pattern: Str) -> Text {
+  path = pattern.replace(":year", "2027").replace(":id", "2").replace(":name", "Home")
+  if path.ends_with("/release") { "{path}?allow_unfinished=true" } else { path }
+}
+
+// This asks the server for its routes, so it covers any that are added later.
+test "every write refuses a body that means nothing to it, and changes no row" {
+  with_server(() => {
+    set_up_every_route()
+    rows = test_db.read_rows()
+    writes = scenarios.served_routes().filter(((method, _)) => method != "GET")
+    expect not writes.is_empty()
+
+    body = each(`{"dry_run":true}`, `{"":null}`, "junk", "[]", "null", "0", `""`, " ", `{}{}`, `{`)
+    let_in = writes.filter(((method, pattern)) => {
+      lead().call(method, path_for(pattern), body).status() != 400
+    })
+
+    expect let_in == [] and test_db.read_rows() == rows
+  })
+}
+
+// Each can be done, in this order.
+const takes_no_body: List<(Str, Str)> = [
+  ("POST", "/accounts/:id/token"),
+  ("DELETE", "/accounts/:id"),
+  ("DELETE", "/editions/:year/windows/:id"),
+  ("DELETE", "/editions/:year/players/:id/club"),
+  ("DELETE", "/editions/:year/players/:id/national-side"),
+  ("PUT", "/editions/:year/players/:id/retirement"),
+  ("DELETE", "/editions/:year/players/:id/retirement"),
+  ("DELETE", "/editions/:year/teams/:id/formations/:name"),
+  ("DELETE", "/editions/:year/teams/:id"),
+]
+
+test "whatever a body's content type, only none or an empty object counts as no body" {
+  with_server(() => {
+    set_up_every_route()
+    (empty, sent_as): (Str, BodyType) =
+      each(("", :json), (`{}`, :json), (" \{ \}\n", :text), (`{}`, :form))
+    last: (Str, Str) = each(("POST", "/editions/:year/release"), ("DELETE", "/editions/:year"))
+    for (method, pattern) in takes_no_body + [last] {
+      expect lead().call(method, path_for(pattern), "dry_run=true", sent_as).status() == 400
+      expect lead().call(method, path_for(pattern), empty, sent_as).status() < 300
+    }
   })
 }
