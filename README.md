@@ -29,7 +29,7 @@ It listens on 127.0.0.1:8080, unless `HOST` and `PORT` say otherwise. Several co
 When you upgrade from a build whose discards kept their keys, stop its copies first. It didn't record what each `Idempotency-Key` was for, so its last day's keys all go with the open draft, or at once if there's none. Two kinds stay for the rest of their day: one that added an account which has had no token yet, and any of a lead's that got 204. That may be a discard's, but if it's an edit's, a retry in a new draft still gets its old reply.
 
 ## The API
-Every request but `GET /healthz` needs a bearer token. A list comes as `{"items", "next"}`: pass `next` as `?after=` for the following page, and `?limit=` for shorter ones. A write that's retried with the same `Idempotency-Key` header is done once, unless its draft has been discarded since, which makes the key new. The retry gets the first reply, or 409 `already_done` if that had a token or was over 1 MiB (1,048,576 bytes), as a large window's can be. An error is `{"error"}`, with a `code` if a rule refused the request.
+Every request but `GET /healthz` needs a bearer token. A list comes as `{"items", "next"}`: pass `next` as `?after=` for the following page, and `?limit=` for shorter ones. A write that's retried with the same `Idempotency-Key` header is done once, unless its draft has been discarded since, which makes the key new. The retry gets the first reply, or 409 `already_done` if that had a token or was over 1 MiB (1,048,576 bytes), as a large window's can be. A write that takes no body, as no `DELETE` does, answers 400 to anything but none or `{}`. An error is `{"error"}`, with a `code` if a rule refused the request.
 
 | For leads only | |
 |-|-|

@@ -9,6 +9,7 @@ import server/owned
 import server/row
 import server/verbs { Verbs }
 import ./access { Lead, Login, Role, TokenKeeper }
+import ./inputs { NoBody }
 
 pub fn add_routes(edit router: http.Router<Login>) {
   claim before http.Router.adds(_, route, _) { route.entry is :staff }
@@ -47,7 +48,7 @@ fn add_account(lead: Lead, edit tx: Tx, new: NewAccount) -> Created<Added> {
 
 // The id came from a sequence, so it's never used again. Each statement waits for any write that
 // holds a token that it ends.
-fn remove(keeper: TokenKeeper, edit tx: Tx, id: Int) {
+fn remove(keeper: TokenKeeper, edit tx: Tx, id: Int, _: NoBody) {
   refuse_admin(id)
   accounts = access.accounts_for(keeper.lead)
   tx.must_change("delete from {accounts} where id = {id}")
@@ -57,7 +58,7 @@ fn remove(keeper: TokenKeeper, edit tx: Tx, id: Int) {
 }
 
 // The account's last token stops working. `must_change` fails with 404 if no row matches.
-fn replace_token(keeper: TokenKeeper, edit tx: Tx, id: Int) -> http.Response {
+fn replace_token(keeper: TokenKeeper, edit tx: Tx, id: Int, _: NoBody) -> http.Response {
   refuse_admin(id)
   accounts = access.accounts_for(keeper.lead)
   sources = tx.all<Int>("""

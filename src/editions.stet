@@ -8,6 +8,7 @@ import server/owned
 import server/row
 import server/verbs { Verbs }
 import ./access { Lead, Login }
+import ./inputs { NoBody }
 import ./roster
 import ./unfinished
 
@@ -69,7 +70,7 @@ fn start(lead: Lead, edit tx: Tx, new: NewEdition) -> Created<Edition> {
 
 data ReleaseOptions is http.Query { allow_unfinished: Bool = false }
 
-fn release(lead: Lead, edit tx: Tx, year: Int, options: ReleaseOptions) -> Edition {
+fn release(lead: Lead, edit tx: Tx, year: Int, options: ReleaseOptions, _: NoBody) -> Edition {
   draft = access.lock_draft(edit tx, year)
   if not options.allow_unfinished and unfinished.has_any(edit tx, year) {
     fail error.conflict(
@@ -84,7 +85,7 @@ fn release(lead: Lead, edit tx: Tx, year: Int, options: ReleaseOptions) -> Editi
     """))
 }
 
-fn discard(lead: Lead, edit tx: Tx, year: Int) {
+fn discard(lead: Lead, edit tx: Tx, year: Int, _: NoBody) {
   draft = access.lock_draft(edit tx, year)
   tx.must_change("delete from {access.editions_for(lead)} where year = {draft.year}")
 }

@@ -5,6 +5,7 @@ import server/http
 import server/verbs { Verbs }
 import ./access { Draft, Login }
 import ./formation { Duty, Formation, Plan }
+import ./inputs { NoBody }
 import ./player { Name, Squad }
 import ./roster
 
@@ -59,7 +60,7 @@ fn check_plan(squad: Squad, plan: Plan) {
   }
 }
 
-fn remove(draft: Draft, edit tx: Tx, id: Int, name: Name) {
+fn remove(draft: Draft, edit tx: Tx, id: Int, name: Name, _: NoBody) {
   _ = roster.update_team(edit tx, draft, id, (edited, _) => {
     _ = error.found(edited.formations.swap_remove(name))
   })

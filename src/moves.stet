@@ -7,6 +7,7 @@ import server/row_ids
 import server/verbs { Verbs }
 import ./access { Draft, Login }
 import ./changes { TeamChange }
+import ./inputs { NoBody }
 import ./player { Player }
 import ./roster
 import ./team { Kind }
@@ -45,7 +46,7 @@ fn transfer(draft: Draft, edit tx: Tx, id: Int, to: Destination) -> Repairs {
   move(edit tx, draft, id, :club, to.team_id)
 }
 
-fn leave_club(draft: Draft, edit tx: Tx, id: Int) -> Repairs {
+fn leave_club(draft: Draft, edit tx: Tx, id: Int, _: NoBody) -> Repairs {
   claim before roster.update_team(_, _, changed, _) { was_found_as(changed, :club) }
   claim never uses db.Db.write except [roster.update_team]
 
@@ -59,21 +60,21 @@ fn call_up(draft: Draft, edit tx: Tx, id: Int, to: Destination) -> Repairs {
   move(edit tx, draft, id, :national, to.team_id)
 }
 
-fn leave_national_side(draft: Draft, edit tx: Tx, id: Int) -> Repairs {
+fn leave_national_side(draft: Draft, edit tx: Tx, id: Int, _: NoBody) -> Repairs {
   claim before roster.update_team(_, _, changed, _) { was_found_as(changed, :national) }
   claim never uses db.Db.write except [roster.update_team]
 
   move(edit tx, draft, id, :national, none)
 }
 
-fn retire(draft: Draft, edit tx: Tx, id: Int) -> Repairs {
+fn retire(draft: Draft, edit tx: Tx, id: Int, _: NoBody) -> Repairs {
   teams = Kind.all.flat_map(kind => move(edit tx, draft, id, kind, none).teams)
   roster.set_retired(edit tx, draft, id, true)
   Repairs { teams }
 }
 
 // The player returns with no team.
-fn come_back(draft: Draft, edit tx: Tx, id: Int) {
+fn come_back(draft: Draft, edit tx: Tx, id: Int, _: NoBody) {
   _ = roster.real_player(edit tx, draft, id)
   roster.set_retired(edit tx, draft, id, false)
 }

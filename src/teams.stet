@@ -10,6 +10,7 @@ import server/row
 import server/verbs { Verbs }
 import ./access { Draft, Login, Viewed }
 import ./formation { Formation }
+import ./inputs { NoBody }
 import ./player { Name, Player }
 import ./roster
 import ./team { Kind }
@@ -64,7 +65,7 @@ fn rename(draft: Draft, edit tx: Tx, id: Int, new: NewName) {
 }
 
 // Its real players stay in the edition, and its placeholders go with its formations.
-fn disband(draft: Draft, edit tx: Tx, id: Int) {
+fn disband(draft: Draft, edit tx: Tx, id: Int, _: NoBody) {
   _ = roster.update_team(edit tx, draft, id, (edited, _) => edited.formations.clear())
   tx.must_change("delete from {draft.teams()} where id = {id}")
 }

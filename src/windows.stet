@@ -10,6 +10,7 @@ import server/row_ids
 import server/verbs { Verbs }
 import ./access { Draft, Login, Viewed }
 import ./changes { TeamChange }
+import ./inputs { NoBody }
 import ./moves { Repairs }
 import ./player { Name }
 import ./players
@@ -72,7 +73,7 @@ fn preview(draft: Draft, edit tx: Tx, new: NewWindow) -> Repairs {
   Repairs { teams: changes_in(plan(edit tx, draft, new.moves).batch) }
 }
 
-fn take_back(draft: Draft, edit tx: Tx, id: Int) -> Repairs {
+fn take_back(draft: Draft, edit tx: Tx, id: Int, _: NoBody) -> Repairs {
   claim before db.Db.write { plan_undo returned _ }
 
   record =
