@@ -1,7 +1,10 @@
 import json
 import keys
 import server/scenarios
-import ./helpers { add_team, lead, save_formation, start_edition, with_server }
+import ./formation { Plan }
+import ./helpers {
+  add_player, add_team, contents_of, lead, save_formation, start_edition, transfer_to, with_server,
+}
 import ./samples { open_plan }
 
 with scenarios, Keys, keys.KeyChecks = helpers.fake_keys()
@@ -67,5 +70,75 @@ test "a plan that breaks a rule is refused, and nothing is saved" {
 
     expect save_formation(2027, 99, "Home", open_plan()).status() == 404
     expect lead().get("/editions/2027/teams/{club}").body == before
+  })
+}
+
+// The formation "Home" of team 1, as it's read.
+fn read_home() -> Plan {
+  json.decode<Plan>(helpers.sheet(2027, 1).json_at("formations.Home"))
+}
+
+fn expect_refused(plan: Plan, code: Str = "placeholder", name: Str = "Home") {
+  before = contents_of(2027)
+  refusal = save_formation(2027, 1, name, plan)
+  expect refusal.text_at("code") == code and contents_of(2027) == before
+  expect refusal.status() == if code == "not_in_lineup" { 422 } else { 409 }
+}
+
+// Gus is player 1, in goal. The placeholders are 2 to 11, from the right back to the strikers.
+fn set_up_rovers() {
+  _ = (start_edition(2027), add_team(2027, "Rovers", :club))
+  _ = transfer_to(2027, add_player(2027, 70, [:goalkeeper]), 1)
+  expect save_formation(2027, 1, "Home", open_plan()).json_at("duties")
+    == `{"captain":1,"penalties":2,"free_kicks":2,"corners":2}`
+}
+
+test "a placeholder may be named only for a duty that it would have anyway" {
+  with_server(() => {
+    set_up_rovers()
+    as_read = read_home()
+    expect save_formation(2027, 1, "Home", as_read).status() == 200 and read_home() == as_read
+
+    var as_captain = read_home(), on_penalties = read_home()
+    as_captain.duties.captain = 2
+    on_penalties.duties.penalties = 11
+    expect_refused(as_captain)
+    expect_refused(on_penalties)
+
+    dan = add_player(2027, 45, [:center_back])
+    _ = transfer_to(2027, dan, 1)
+    var plan = read_home()
+    expect plan.duties.corners == some(dan)
+    plan.duties.corners = 2
+    expect_refused(plan)
+    plan.duties.corners = 1
+    expect save_formation(2027, 1, "Home", plan).status() == 200
+    expect read_home().duties.corners == some(1)
+  })
+}
+
+test "a placeholder that would lose its slot to a reserve can't be named for a duty" {
+  with_server(() => {
+    set_up_rovers()
+    _ = transfer_to(2027, add_player(2027, 45, [:right_back, :striker]), 1)
+
+    // This has no right back, so the newcomer would take the first striker's slot.
+    var plan = open_plan()
+    plan.slots[1].position = :center_back
+    (plan.slots[9].player_id, plan.slots[10].player_id) = (10, 11)
+    plan.duties.corners = 10
+    expect_refused(plan)
+  })
+}
+
+test "any other refusal of a formation comes before that of a placeholder's duty" {
+  with_server(() => {
+    set_up_rovers()
+    var plan = read_home()
+    plan.duties.captain = 2
+    for number in 1..50 { _ = save_formation(2027, 1, "{number}", open_plan()) }
+    expect_refused(plan, "too_many_formations", name: "Cup")
+    plan.duties.corners = 99
+    expect_refused(plan, "not_in_lineup")
   })
 }
