@@ -6,8 +6,10 @@ import server/verbs { Verbs }
 import ./access { Draft, Login }
 import ./formation { Duty, Formation, Plan }
 import ./inputs { NoBody }
+import ./lineup
 import ./player { Name, Squad }
 import ./roster
+import ./team { Team }
 
 pub fn add_routes(edit router: http.Router<Login>) {
   router.change("PUT /editions/:year/teams/:id/formations/:name", save)
@@ -18,17 +20,27 @@ const max_formations = 50
 
 fn save(draft: Draft, edit tx: Tx, id: Int, name: Name, plan: Plan) -> Formation {
   (_, saved) = roster.update_team(edit tx, draft, id, (edited, next_id) => {
-    check_plan(edited.squad, plan)
-    edited.formations[name] = formation.build(edit edited.squad, edit next_id, plan)
-    if edited.formations.size > max_formations {
-      fail error.conflict(
-        "A team can have {max_formations} formations.",
-        code: "too_many_formations",
-      )
-    }
+    apply_plan(edit edited, edit next_id, name, plan)
   })
 
   saved.formations[name]
+}
+
+fn apply_plan(edit edited: Team, edit next_id: Int, name: Name, plan: Plan) {
+  proved require lineup.ids_are_below(edited.squad, next_id)
+
+  // Whoever the editor names for a duty has it.
+  claim if succeeds {
+    edited.formations.get(name) is some(built) and every duty: Duty {
+      if plan.duties.holder(duty) is some(id) { built.duties.holder(duty) == id }
+    }
+  }
+
+  check_plan(edited.squad, plan)
+  edited.formations[name] = formation.build(edit edited.squad, edit next_id, plan)
+  if edited.formations.size > max_formations {
+    fail error.conflict("A team can have {max_formations} formations.", code: "too_many_formations")
+  }
 }
 
 // A repair would quietly replace a player who can't have their slot, but an editor should be told.

@@ -56,6 +56,7 @@ type Step =
   | rename_team(Pick)
   | disband(Pick)
   | save_formation(Pick, Occasion, Shape, Pick, Duty)
+  | send_back(Pick, Duty, Pick)  // As it's read, and then with the duty given to one of its slots.
   | remove_formation(Pick, Occasion)
   | set_duties(Pick, [(Duty, Nominee); 2])
   | window([Wish; 3])
@@ -130,6 +131,28 @@ fn Season.plan(self, side: Side, shape: Shape, who: Pick, duty: Duty) -> Lineup 
   }
 
   plan
+}
+
+fn Season.send_back(edit self, pick: Pick, duty: Duty, at: Int) {
+  teams = sheets_of(@year)
+  team = teams.get(@side(pick).id) else return
+  for name, saved in team.formations {
+    (path, before) = ("{@team_path(pick)}/formations/{name}", sheets_of(@year))
+    expect lead().put(path, json.encode(saved)).status() == 200 and sheets_of(@year) == before
+
+    // A placeholder can only have a duty that it would inherit.
+    named = team.member(saved.slots[at].player_id)
+    var plan = copy saved
+    plan.duties[duty.name] = named.id
+    reply = lead().put(path, json.encode(plan))
+    if named.is_placeholder and sheets.heir(saved, team, duty.name) != named.id {
+      expect (reply.status(), reply.text_at("code")) == (409, "placeholder")
+      expect sheets_of(@year) == before
+    } else {
+      expect reply.status() == 200 and sheets_of(@year)[team.id].formations[name] == plan
+      @side(pick).plans[name] = plan
+    }
+  }
 }
 
 fn Season.amend(self, who: Pick, body: Str) {
@@ -368,6 +391,7 @@ fn Season.play(edit self, step: Step) {
       expect reply.status() == if @side(pick).is_gone { 404 } else { 200 }
       @side(pick).plans[occasion.name] = plan
     }
+    :send_back(pick, duty, at) => @send_back(pick, duty, at % 11)
     :remove_formation(pick, occasion) => {
       was_saved = @side(pick).plans.swap_remove(occasion.name) is not none
       reply = lead().delete("{@team_path(pick)}/formations/{occasion}")
@@ -510,6 +534,10 @@ test "every rule holds in a season that has a little of everything" {
         :set_duties(2, [(:free_kicks, :real_starter(0)), (:corners, :member(11))]),
         :set_duties(2, [(:free_kicks, :real_starter(0)), (:corners, :real_starter(1))]),
         :set_duties(3, [(:captain, :anyone(0)), (:corners, :anyone(0))]),
+        :send_back(0, :penalties, 4),
+        :send_back(1, :captain, 0),
+        :send_back(1, :corners, 0),
+        :send_back(2, :captain, 9),
         :transfer(1, 1),
         :retire(5),
         :call_up(0, 1),

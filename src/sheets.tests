@@ -46,6 +46,14 @@ pub fn Lineup.has(self, id: Int) -> Bool { @slots.any(place => place.player_id =
 // Any real player comes before a placeholder, and equal ratings go to the first entered.
 fn Member.rank(self) -> (Bool, Int, Int) { (@is_placeholder, -@rating, @id) }
 
+// Who gets the duty if no real starter is named for it.
+pub fn heir(lineup: Lineup, team: Sheet, duty: Str) -> Int {
+  lineup.slots
+    .filter(place => duty == "captain" or place.position != :goalkeeper)
+    .map(place => team.member(place.player_id))
+    .sorted_by(starter => starter.rank())[0].id
+}
+
 // `before` is the lineup as it was, or the plan that an editor sent.
 pub fn expect_repaired(before: Lineup, after: Lineup, team: Sheet) {
   starters = after.slots.map(place => team.member(place.player_id))
@@ -76,10 +84,6 @@ pub fn expect_repaired(before: Lineup, after: Lineup, team: Sheet) {
       not starter.is_placeholder and before.duties.get(duty) == some(starter.id)
     })
 
-    heir = after.slots
-      .filter(place => duty == "captain" or place.position != :goalkeeper)
-      .map(place => team.member(place.player_id))
-      .sorted_by(starter => starter.rank())[0].id
-    expect holder == (kept?.id else heir)
+    expect holder == (kept?.id else heir(after, team, duty))
   }
 }
