@@ -22,6 +22,7 @@
 16. A player id never comes to mean somebody else.
 17. A request for a token is done once, for the day that its key lasts.
 18. A refused request changes nothing, and no write ignores its body.
+19. An editor's formation is saved with each duty that it names, or refused. One that's read and sent back unchanged is accepted.
 
 ## Other rules that a user would notice
 - The sport is football, so a lineup has eleven slots, of which one is the goalkeeper's.
@@ -40,7 +41,7 @@
 - A real player who can play a placeholder's position takes its slot as soon as they're a reserve, even if an editor named the placeholder.
 - A placeholder has one position and a rating of 40, and belongs to one team, whose formations share it. It can't be edited, moved or retired, and is deleted when no lineup uses it.
 - A vacant captaincy goes to the best-rated real starter, and a vacant kick to the best-rated real outfielder, with ties to the first entered. A placeholder has a duty only if there's no such player. An editor may give the goalkeeper a kick.
-- An editor's formation is refused if it names someone twice, out of position or from another squad, or gives a duty to someone who's named in no slot.
+- An editor's formation is refused if it names someone twice, out of position or from another squad, or gives a duty to someone who's named in no slot. After those refusals and the limit on formations, it gets 409 `placeholder` if it names a placeholder for a duty that would go to anyone else, even another placeholder.
 - Duties that are set for a whole team are saved with each formation that it has, and nowhere else. So a later formation doesn't get them, and they stop an undo as any change to a formation does.
 - In a request to set duties, `not_in_lineup` comes last: any id that's outside the squad or is a placeholder's decides first, whichever duty it's for.
 - A player has no nationality, so any national side may call them up. A move takes them out of their last team of that kind.

@@ -57,7 +57,7 @@ Editors and leads can read `GET /editions` and `GET /editions/:year`, and use th
 | `GET /teams`, `GET /teams/:id` | The list takes `?kind=`. One team comes with its squad and formations |
 | `POST /teams` | `{name, kind}`, where the kind is `club` or `national` |
 | `PATCH`, `DELETE /teams/:id` | `{name}` renames the team, and DELETE disbands it |
-| `PUT`, `DELETE /teams/:id/formations/:name` | `{slots, duties}`, as above. Any player or duty that's left out is chosen for you |
+| `PUT`, `DELETE /teams/:id/formations/:name` | `{slots, duties}`, as above. Any player or duty that's left out is chosen for you. A placeholder that's named for a duty gets 409 `placeholder`, unless it would be chosen anyway |
 | `PATCH /teams/:id/duties` † | One or more duties, each with a player's id. Sets them in all of the team's formations |
 | `GET /placeholders` | The teams that use placeholders or have no formation |
 | `GET /changes/players`, `GET /changes/teams` | What differs from the previous edition |
