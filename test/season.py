@@ -201,9 +201,9 @@ def season():
     assert checked_sheets(2027, teams) == released
 
 
-def add_account(role):
+def add_account(role, giver=TOKEN):
     account = call("POST", "/accounts", {"name": "A" * 100, "role": role})["id"]
-    return account, call("POST", f"/accounts/{account}/token")["token"]
+    return account, through(0, "POST", f"/accounts/{account}/token", token=giver)[1]["token"]
 
 
 def sign(copy, name, token, key=None):
@@ -224,9 +224,11 @@ def restarts():
     _, editor = add_account("editor")
     assert through(0, "POST", "/editions", {"year": 2028}, key="s1")[0] == 201
     assert sign(0, "Signing Ivo", editor, "p1") == 201
+    ivo = call("GET", "/editions/2028/players?name=Signing")["items"][0]["id"]
     restart_draft()
     assert sign(0, "Signing Teo", editor, "p1") == 201
     assert signings() == ["Signing Teo"]
+    assert through(1, "PUT", f"/editions/2028/players/{ivo}/retirement")[0] == 404
 
 
 def removals():
@@ -246,6 +248,44 @@ def removals():
     statuses = in_parallel(lambda at: through(at, "DELETE", f"/accounts/{ids[1 - at]}", token=tokens[at])[0], [0, 1])
     assert sorted(statuses) == [204, 401], statuses
     assert [each["id"] for each in pages("/accounts") if each["role"] == "lead"] == [1, ids[statuses.index(204)]]
+
+
+def signs_in(token):
+    return through(0, "GET", "/editions", token=token)[0] == 200
+
+
+def removal_of_a_source(head_start):
+    """Removes Ana while Cy adds players and Bo asks for Di's token. Theirs came from Ana."""
+    ana, as_ana = add_account("lead")
+    _, as_bo = add_account("lead", as_ana)
+    _, as_cy = add_account("editor", as_bo)
+    di, as_di = add_account("editor")
+
+    def remove():
+        time.sleep(0.02)
+        assert through(1, "DELETE", f"/accounts/{ana}")[0] == 204
+        return signings()
+
+    def hand_out():
+        time.sleep(0.02 - head_start)
+        return through(0, "POST", f"/accounts/{di}/token", token=as_bo)
+
+    def keep_signing():
+        statuses = [sign(0, "Signing Max", as_cy) for _ in range(10)]
+        assert statuses == sorted(statuses) and set(statuses) <= {201, 401}, statuses
+
+    when_removed, (status, reply), *_ = in_parallel(lambda work: work(), [remove, hand_out] + [keep_signing] * 2)
+    assert signings() == when_removed and not signs_in(as_bo) and not signs_in(as_cy)
+    assert status in (201, 401) and signs_in(as_di) == (status == 401)
+    assert status == 401 or not signs_in(reply["token"])
+
+
+def removal_of_a_long_chain():
+    chain = [add_account("lead")]
+    for _ in range(CLUBS * 3):
+        chain.append(add_account("lead", chain[-1][1]))
+    call("DELETE", f"/accounts/{chain[1][0]}")
+    assert [each["id"] for each in pages("/accounts") if each["has_token"]][-1] == chain[0][0]
 
 
 def wait_until_up(port):
@@ -270,6 +310,10 @@ with tempfile.TemporaryFile("w+") as log:
         season()
         restarts()
         removals()
+        for step in range(-5, 6):
+            restart_draft()
+            removal_of_a_source(step / 2000)
+        removal_of_a_long_chain()
     except BaseException:
         log.seek(0)
         print(*log.readlines()[-20:], sep="")
