@@ -1,7 +1,7 @@
 # Notes
 
 ## Open questions about the spec
-- What should setting a team's duties do with a squad member who doesn't start in every formation? The ticket gives a duty to that player "in all of the team's formations" and changes no slot, but rule 6 keeps every captain and duty taker in the lineup. For now the whole request gets 422 `not_in_lineup`, as saving that formation would. The other choice is to set the duty only where they start.
+None.
 
 ## Rules that must always hold
 1. Every lineup has exactly eleven different players, all from its own squad, and exactly one of them is in goal.
@@ -43,6 +43,7 @@
 - A vacant captaincy goes to the best-rated real starter, and a vacant kick to the best-rated real outfielder, with ties to the first entered. A placeholder has a duty only if there's no such player. An editor may give the goalkeeper a kick.
 - An editor's formation is refused if it names someone twice, out of position or from another squad, or gives a duty to someone who's named in no slot. After those refusals and the limit on formations, it gets 409 `placeholder` if it names a placeholder for a duty that would go to anyone else, even another placeholder.
 - Duties that are set for a whole team are saved with each formation that it has, and nowhere else. So a later formation doesn't get them, and they stop an undo as any change to a formation does.
+- If a request to set duties names a squad member who doesn't start in every formation, all of it gets 422 `not_in_lineup`. Setting the duty only where they start would quietly leave the team with several captains.
 - In a request to set duties, `not_in_lineup` comes last: any id that's outside the squad or is a placeholder's decides first, whichever duty it's for.
 - A player has no nationality, so any national side may call them up. A move takes them out of their last team of that kind.
 - A new team has no formation. Real players are never deleted: a retired one stays in later editions, marked as retired, and a disbanded team's stay without that team.
