@@ -29,7 +29,7 @@ It listens on 127.0.0.1:8080, unless `HOST` and `PORT` say otherwise. Several co
 When you upgrade from a build whose discards kept their keys, stop its copies first. It didn't record what each `Idempotency-Key` was for, so its last day's keys all go with the open draft, or at once if there's none. Two kinds stay for the rest of their day: one that added an account which has had no token yet, and any of a lead's that got 204. That may be a discard's, but if it's an edit's, a retry in a new draft still gets its old reply.
 
 ## The API
-Every request but `GET /healthz` needs a bearer token. A list comes as `{"items", "next"}`: pass `next` as `?after=` for the following page, and `?limit=` for shorter ones. A write that's retried with the same `Idempotency-Key` header is done once, unless its draft has been discarded since, which makes the key new. The retry gets the first reply, or 409 `already_done` if that had a token or was over 1 MiB (1,048,576 bytes), as a large window's can be. A write that takes no body, as no `DELETE` does, answers 400 to anything but none or `{}`. An error is `{"error"}`, with a `code` if a rule refused the request.
+Every request but `GET /healthz` needs a bearer token. A list comes as `{"items", "next"}`: pass `next` as `?after=` for the following page, and `?limit=` for shorter ones. A write that's retried with the same `Idempotency-Key` header is done once, unless its draft has been discarded since, which makes the key new. The retry gets the first reply, or 409 `already_done` if that had a token or was over 1 MiB (1,048,576 bytes), as a large window's can be. A write that takes no body, which includes every `DELETE`, answers 400 if it's sent any but `{}`. An error is `{"error"}`, with a `code` if a rule refused the request.
 
 | For leads only | |
 |-|-|
@@ -118,6 +118,8 @@ The proofs are about the server's own code, and can't see what a SQL statement d
 - Each duty that's named goes to its player in every formation, and nothing else about the team changes. The team is then repaired, as before every save, and it's only tested that this repair changes nothing.
 - No other team is saved.
 
+**Proved, of saving a formation.** An editor's plan is put in the team only with each duty that it names given to that player, real or placeholder. It's only tested that the repair that follows keeps a placeholder's duty, that the right plans are refused, and that a formation that's sent back unchanged is accepted.
+
 **Proved, of an entry in a report.** Finding the teams and players to list is only tested, as are the entries of teams that were added or removed.
 - A changed team's entry shows any new name, and just the players, formations, slots and duties that differ, each slot and duty as it was and as it is. Each player has their own name, and is marked if they're a placeholder.
 - A player who differs from last year in any way has something in `what`. That it's the right word is only tested.
@@ -143,6 +145,9 @@ The database doesn't stop another program from putting a placeholder in two squa
 - That a window or its undo is saved whole or not at all. Crashes and other faults are sampled for both.
 - That duties are set in every formation or in none, that a refusal saves nothing, and that the reply shows all that changed. The random seasons include them, and crashes and other faults are sampled.
 - That a discard frees its draft's keys and no others, and that a retry is saved once in each draft. Every kind of edit is tried, and random orders of requests are compared with a plain model. This relies on a trigger on the library's table of keys, so run those tests after upgrading Stet.
+- That a removal ends just the tokens that came from the account. Random orders of requests are compared with a plain model, and removals are raced against edits and requests for tokens.
+- That a player id is never given out twice. Random orders of edits, discards, releases and restarts are tried.
+- That a request for a token is done once for each key, and that no write ignores its body. Both tests ask the server for its routes.
 - That the list of accounts is complete, and shows no token or hash.
 - That editors can work at the same time, and that a token is in no row, no line of the log and no reply but its first.
 

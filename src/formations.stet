@@ -38,6 +38,8 @@ fn apply_plan(edit edited: Team, edit next_id: Int, name: Name, plan: Plan) {
 
   check_plan(edited.squad, plan)
   built = formation.build(edit edited.squad, edit next_id, plan)
+
+  // Each real player who's named starts, and so has their duties. That leaves the placeholders.
   prove every slot in plan.slots {
     if slot.player_id is some(id) { is_placeholder(edited.squad, id) or built.fields(id) }
   }
