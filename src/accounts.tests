@@ -1,7 +1,10 @@
 import keys
 import tasks
 import server/scenarios { Reply, TestClient, anonymous }
-import ./helpers { contents_of, keep_draft_busy, lead, set_up_league, with_server }
+import ./helpers {
+  contents_of, is_refused, keep_draft_busy, lead, listed, path_for, served_writes, set_up_league,
+  with_server,
+}
 
 with scenarios, Keys, keys.KeyChecks = helpers.fake_keys()
 
@@ -38,15 +41,11 @@ test "no route lets a token write once it has been replaced, or its account remo
     _ = helpers.add_editor("ann")
     ending = each(Ending.all)
     before = contents_of(2027)
-    writes = scenarios.served_routes().filter(((method, _)) => method != "GET")
-    expect not writes.is_empty()
-
-    let_in = writes.filter(((method, pattern)) => {
+    let_in = served_writes().filter(((method, pattern)) => {
       id = lead().post("/accounts", `{"name":"bo","role":"lead"}`).int_at("id")
       token = lead().post("/accounts/{id}/token", "").text_at("token")
       bo = helpers.with_token("bo", token).with_slow_body(500ms)
-      path = pattern.replace(":year", "2027").replace(":id", "2").replace(":name", "Home")
-      end_token_during(id, ending, () => bo.call(method, path, `{}`)).status() != 401
+      end_token_during(id, ending, () => bo.call(method, path_for(pattern), `{}`)).status() != 401
     })
 
     expect let_in == [] and contents_of(2027) == before
@@ -91,7 +90,7 @@ test "of two leads who replace each other's tokens at once, one is too late" {
 test "the admin's account is refused a new token, which couldn't end ADMIN_TOKEN" {
   with_server(() => {
     refusal = helpers.add_account("bo", :lead).post("/accounts/1/token", "")
-    expect refusal.status() == 409 and refusal.text_at("code") == "admin_token"
+    expect is_refused(refusal, 409, "admin_token")
     expect lead().get("/editions").status() == 200
   })
 }
@@ -103,10 +102,6 @@ fn add_bo_and_spare() -> (TestClient, TestClient) {
   spare = helpers.with_token("Spare", bo.post("/accounts/3/token", "").text_at("token"))
   expect bo.post("/accounts", `{"name":"Ana","role":"editor"}`).int_at("id") == 4
   (bo, spare)
-}
-
-fn ids_in(page: Reply) -> List<Int> {
-  List.filled_by(page.int_at("items.size"), at => page.int_at("items.{at}.id"))
 }
 
 test "a lead sees every account, and of its token only whether there is one" {
@@ -123,9 +118,9 @@ test "a lead sees every account, and of its token only whether there is one" {
       expect client.get("/accounts").body == `{"items":[` + items.join(",") + "]}"
     }
 
-    first = lead().get("/accounts?limit=3")
-    expect ids_in(first) == [1, 2, 3]
-    expect ids_in(lead().get("/accounts?limit=3&after={first.text_at("next")}")) == [4]
+    expect listed<Int>("/accounts?limit=3", "id") == [1, 2, 3]
+    next = lead().get("/accounts?limit=3").text_at("next")
+    expect listed<Int>("/accounts?limit=3&after={next}", "id") == [4]
   })
 }
 
@@ -149,7 +144,7 @@ test "a removal leaves that account's work and the accounts it added, and doesn'
     end_token(2, :removed)
     expect bo.get("/editions").status() == 401 and spare.get("/editions").status() == 401
     end_token(3, :removed)
-    expect ids_in(lead().get("/accounts")) == [1, 4] and contents_of(2027) == edited
+    expect listed<Int>("/accounts", "id") == [1, 4] and contents_of(2027) == edited
 
     end_token(4, :removed)
     expect lead().post("/accounts", `{"name":"Cy","role":"editor"}`).int_at("id") > 4
@@ -160,14 +155,14 @@ test "the admin's account can't be removed, and an unknown or removed one isn't 
   with_server(() => {
     _ = helpers.add_editor("ann")
     refusal = lead().delete("/accounts/1")
-    expect refusal.status() == 409 and refusal.text_at("code") == "admin_token"
+    expect is_refused(refusal, 409, "admin_token")
     end_token(2, :removed)
     for id in [2, 99] {
       expect lead().delete("/accounts/{id}").status() == 404
       expect lead().post("/accounts/{id}/token", "").status() == 404
     }
 
-    expect ids_in(lead().get("/accounts")) == [1]
+    expect listed<Int>("/accounts", "id") == [1]
   })
 }
 
@@ -179,6 +174,6 @@ test "a lead may remove themselves, and of two who remove each other at once, on
 
     statuses = tasks.map_index(2, i => leads[i].delete("/accounts/{4 - i}").status())
     expect statuses.sorted() == [204, 401]
-    expect ids_in(lead().get("/accounts")) == [1, if statuses[0] == 204 { 3 } else { 4 }]
+    expect listed<Int>("/accounts", "id") == [1, if statuses[0] == 204 { 3 } else { 4 }]
   })
 }

@@ -2,7 +2,7 @@
 import keys
 import server/scenarios { BodyType, anonymous }
 import server/test_db
-import ./helpers { add_editor, lead, set_up_league, with_server }
+import ./helpers { add_editor, lead, path_for, served_writes, set_up_league, with_server }
 import ./window_league { ask, window_of }
 
 with scenarios, Keys, keys.KeyChecks = helpers.fake_keys()
@@ -40,8 +40,9 @@ fn set_up_every_route() {
   }
 }
 
-fn path_for(pattern: Str) -> Text {
-  path = pattern.replace(":year", "2027").replace(":id", "2").replace(":name", "Home")
+// With a good body, nothing else would refuse a request for this path.
+fn open_path(pattern: Str) -> Text {
+  path = path_for(pattern)
   if path.ends_with("/release") { "{path}?allow_unfinished=true" } else { path }
 }
 
@@ -50,12 +51,9 @@ test "every write refuses a body that means nothing to it, and changes no row" {
   with_server(() => {
     set_up_every_route()
     rows = test_db.read_rows()
-    writes = scenarios.served_routes().filter(((method, _)) => method != "GET")
-    expect not writes.is_empty()
-
     body = each(`{"dry_run":true}`, `{"":null}`, "junk", "[]", "null", "0", `""`, " ", `{}{}`, `{`)
-    let_in = writes.filter(((method, pattern)) => {
-      lead().call(method, path_for(pattern), body).status() != 400
+    let_in = served_writes().filter(((method, pattern)) => {
+      lead().call(method, open_path(pattern), body).status() != 400
     })
 
     expect let_in == [] and test_db.read_rows() == rows
@@ -82,8 +80,8 @@ test "whatever a body's content type, only none or an empty object counts as no 
       each(("", :json), (`{}`, :json), (" \{ \}\n", :text), (`{}`, :form))
     last: (Str, Str) = each(("POST", "/editions/:year/release"), ("DELETE", "/editions/:year"))
     for (method, pattern) in takes_no_body + [last] {
-      expect lead().call(method, path_for(pattern), "dry_run=true", sent_as).status() == 400
-      expect lead().call(method, path_for(pattern), empty, sent_as).status() < 300
+      expect lead().call(method, open_path(pattern), "dry_run=true", sent_as).status() == 400
+      expect lead().call(method, open_path(pattern), empty, sent_as).status() < 300
     }
   })
 }

@@ -4,8 +4,8 @@ import tasks
 import server/scenarios { Reply, TestClient }
 import ./formation { Plan }
 import ./helpers {
-  add_editor, add_team, contents_of, lead, lineup_of, release_edition, save_formation, select,
-  start_edition, transfer_to, with_server,
+  add_editor, add_team, contents_of, is_refused, keyed, lead, lineup_of, release_edition,
+  save_formation, select, start_edition, transfer_to, with_server,
 }
 import ./player { Position }
 import ./reports { TeamChange, all_pages }
@@ -68,10 +68,6 @@ fn expect_holders(holders: [Int], team_id: Int = rovers, year: Int = 2028) {
   formations = sheets_of(year)[team_id].formations
   expect not formations.is_empty()
   for _, saved in formations { expect saved.duties.values() == holders }
-}
-
-fn is_refused(reply: Reply, status: Int, code: Str) -> Bool {
-  reply.status() == status and reply.text_at("code") == code
 }
 
 test "named duties pass on in every formation, and the reply shows just that" {
@@ -209,10 +205,9 @@ test "a retry sets nothing again, and the next edition inherits the duties" {
   with_server(() => {
     set_up()
     ann = add_editor("ann")
-    keyed = ann.with_header("idempotency-key", "d1")
-    first = give([("captain", ivo)], client: keyed)
+    first = give([("captain", ivo)], client: keyed("d1", ann))
     expect first.status() == 200 and give([("captain", wes)], client: ann).status() == 200
-    retry = give([("captain", ivo)], client: keyed)
+    retry = give([("captain", ivo)], client: keyed("d1", ann))
     expect retry.status() == 200 and retry.body == first.body
     expect_holders([wes, dan, dan, dan])
 

@@ -2,8 +2,8 @@ import keys
 import tasks
 import server/scenarios
 import ./helpers {
-  add_editor, add_player, contents_of, set_up_league, transfer_to, lead, release_edition,
-  start_edition, with_server,
+  add_editor, add_player, contents_of, is_refused, lead, release_edition, set_up_league,
+  start_edition, transfer_to, with_server,
 }
 import ./samples
 
@@ -97,7 +97,7 @@ test "every write to a released edition is refused" {
       lead().delete("{rovers}/formations/Home"),
       lead().patch("{rovers}/duties", `{"captain":2}`),
     ] {
-      expect reply.status() == 409 and reply.text_at("code") == "released"
+      expect is_refused(reply, 409, "released")
     }
 
     expect contents_of(2027) == released

@@ -3,7 +3,8 @@ import keys
 import server/scenarios
 import ./formation { Plan }
 import ./helpers {
-  add_player, add_team, contents_of, lead, save_formation, start_edition, transfer_to, with_server,
+  add_player, add_team, contents_of, is_refused, lead, save_formation, start_edition, transfer_to,
+  with_server,
 }
 import ./samples { open_plan }
 
@@ -59,7 +60,7 @@ test "a plan that breaks a rule is refused, and nothing is saved" {
       (absent_captain, "not_in_lineup"),
     ] {
       refusal = save_formation(2027, club, "Home", plan)
-      expect refusal.status() == 422 and refusal.text_at("code") == code
+      expect is_refused(refusal, 422, code)
     }
 
     slots = open_plan().slots
@@ -76,13 +77,6 @@ test "a plan that breaks a rule is refused, and nothing is saved" {
 // The formation "Home" of team 1, as it's read.
 fn read_home() -> Plan {
   json.decode<Plan>(helpers.sheet(2027, 1).json_at("formations.Home"))
-}
-
-fn expect_refused(plan: Plan, code: Str = "placeholder", name: Str = "Home") {
-  before = contents_of(2027)
-  refusal = save_formation(2027, 1, name, plan)
-  expect refusal.text_at("code") == code and contents_of(2027) == before
-  expect refusal.status() == if code == "not_in_lineup" { 422 } else { 409 }
 }
 
 // Gus is player 1, in goal. The placeholders are 2 to 11, from the right back to the strikers.
@@ -102,15 +96,20 @@ test "a placeholder may be named only for a duty that it would have anyway" {
     var as_captain = read_home(), on_penalties = read_home()
     as_captain.duties.captain = 2
     on_penalties.duties.penalties = 11
-    expect_refused(as_captain)
-    expect_refused(on_penalties)
+    before = contents_of(2027)
+    for refused in [as_captain, on_penalties] {
+      expect is_refused(save_formation(2027, 1, "Home", refused), 409, "placeholder")
+      expect contents_of(2027) == before
+    }
 
     dan = add_player(2027, 45, [:center_back])
     _ = transfer_to(2027, dan, 1)
     var plan = read_home()
     expect plan.duties.corners == some(dan)
     plan.duties.corners = 2
-    expect_refused(plan)
+    with_dan = contents_of(2027)
+    expect is_refused(save_formation(2027, 1, "Home", plan), 409, "placeholder")
+    expect contents_of(2027) == with_dan
     plan.duties.corners = 1
     expect save_formation(2027, 1, "Home", plan).status() == 200
     expect read_home().duties.corners == some(1)
@@ -127,7 +126,9 @@ test "a placeholder that would lose its slot to a reserve can't be named for a d
     plan.slots[1].position = :center_back
     (plan.slots[9].player_id, plan.slots[10].player_id) = (10, 11)
     plan.duties.corners = 10
-    expect_refused(plan)
+    before = contents_of(2027)
+    expect is_refused(save_formation(2027, 1, "Home", plan), 409, "placeholder")
+    expect contents_of(2027) == before
   })
 }
 
@@ -137,8 +138,11 @@ test "any other refusal of a formation comes before that of a placeholder's duty
     var plan = read_home()
     plan.duties.captain = 2
     for number in 1..50 { _ = save_formation(2027, 1, "{number}", open_plan()) }
-    expect_refused(plan, "too_many_formations", name: "Cup")
+    before = contents_of(2027)
+    expect is_refused(save_formation(2027, 1, "Cup", plan), 409, "too_many_formations")
+    expect contents_of(2027) == before
     plan.duties.corners = 99
-    expect_refused(plan, "not_in_lineup")
+    expect is_refused(save_formation(2027, 1, "Home", plan), 422, "not_in_lineup")
+    expect contents_of(2027) == before
   })
 }

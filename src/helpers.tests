@@ -1,6 +1,6 @@
 // What the scenes share. They run the real server beside an empty database, on a simulated network
 // and clock.
-import json
+import json { Json }
 import keys { FakeKeys }
 import sql
 import server/db { Schema }
@@ -23,11 +23,17 @@ pub fn fake_keys() -> FakeKeys {
 
 pub fn with_server(scene: fn()) { test_db.run(main.main, database.Migrations.steps, scene) }
 
+// ## Callers
+
 pub fn with_token(name: Str, token: Str) -> TestClient {
   as_user(name).with_header("authorization", "Bearer {token}")
 }
 
 pub fn lead() -> TestClient { with_token("lead", admin_token) }
+
+pub fn keyed(key: Str, client: TestClient = lead()) -> TestClient {
+  client.with_header("idempotency-key", key)
+}
 
 pub fn add_editor(name: Str) -> TestClient { add_account(name, :editor) }
 
@@ -37,6 +43,8 @@ pub fn add_account(name: Str, role: Role) -> TestClient {
   with_token(name, lead().post("/accounts/{id}/token", "").text_at("token"))
 }
 
+// ## Requests
+
 pub fn start_edition(year: Int) -> Reply {
   lead().post("/editions", json.object().int("year", year).finish())
 }
@@ -44,6 +52,8 @@ pub fn start_edition(year: Int) -> Reply {
 pub fn release_edition(year: Int) -> Reply {
   lead().post("/editions/{year}/release?allow_unfinished=true", "")
 }
+
+pub fn discard_edition(year: Int) { expect lead().delete("/editions/{year}").status() == 204 }
 
 pub fn add_player(year: Int, rating: Int, positions: [Position]) -> Int {
   body =
@@ -69,12 +79,43 @@ pub fn select(year: Int, id: Int, team_id: Int) -> Reply {
   lead().put("/editions/{year}/players/{id}/national-side", body)
 }
 
+// The method and the pattern of each of the server's routes that writes.
+pub fn served_writes() -> List<(Text, Text)> {
+  writes = scenarios.served_routes().filter(((method, _)) => method != "GET")
+  expect not writes.is_empty()
+  writes
+}
+
+pub fn path_for(pattern: Str, year: Int = 2027, id: Int = 2, name: Str = "Home") -> Text {
+  pattern.replace(":year", "{year}").replace(":id", "{id}").replace(":name", name)
+}
+
+// ## Replies
+
+pub fn is_refused(reply: Reply, status: Int, code: Str) -> Bool {
+  reply.status() == status and reply.text_at("code") == code
+}
+
+// One field of each item on a page of a list.
+pub fn listed<T: Json + Owned>(path: Str, field: Str) -> List<T> {
+  page = json.parse(lead().get(path).body)
+  page.at("items").items().map(item => item.at(field).decode<T>())
+}
+
 pub fn sheet(year: Int, team_id: Int) -> Reply { lead().get("/editions/{year}/teams/{team_id}") }
 
 pub fn lineup_of(year: Int, team_id: Int, name: Str) -> List<Int> {
   reply = sheet(year, team_id)
   List.filled_by(11, at => reply.int_at("formations.{name}.slots.{at}.player_id"))
 }
+
+// All that the API shows of an edition's players and teams.
+pub fn contents_of(year: Int) -> List<Text> {
+  sheets = listed<Int>("/editions/{year}/teams", "id").map(id => sheet(year, id).body)
+  sheets + [lead().get("/editions/{year}/players").body]
+}
+
+// ## A league
 
 pub data League { rovers: Int, city: Int, nation: Int, star: Int, partner: Int, reserve: Int }
 
@@ -104,15 +145,7 @@ pub fn set_up_league() -> League {
   league
 }
 
-// All that the API shows of an edition's players and teams.
-pub fn contents_of(year: Int) -> List<Text> {
-  teams = lead().get("/editions/{year}/teams")
-  sheets = List.filled_by(
-    teams.int_at("items.size"),
-    at => sheet(year, teams.int_at("items.{at}.id")).body,
-  )
-  sheets + [lead().get("/editions/{year}/players").body]
-}
+// ## The database
 
 // Holds the draft's lock, as a long edit would.
 pub fn keep_draft_busy(year: Int, time: Duration) {

@@ -2,8 +2,8 @@ import sim
 import server/scenarios { Reply, anonymous }
 import server/test_db
 import ./helpers {
-  add_editor, contents_of, lead, release_edition, set_up_league, start_edition, transfer_to,
-  with_server,
+  add_editor, contents_of, discard_edition, keyed, lead, release_edition, set_up_league,
+  start_edition, transfer_to, with_server,
 }
 
 with scenarios, Keys, KeyChecks = helpers.fake_keys()
@@ -41,7 +41,7 @@ fn expect_whole_or_nothing(faults: [sim.FaultKind], request: fn() -> Reply) {
   before = contents_of(2028)
   expect request().int_at("teams.size") == 2
   whole = contents_of(2028)
-  expect lead().delete("/editions/2028").status() == 204
+  discard_edition(2028)
   helpers.execute("update player_counter set next_id = (select next_player_id from edition)")
   expect start_edition(2028).status() == 201
 
@@ -109,7 +109,7 @@ test "a token is in no later reply, no row and no line of the log" {
   with_server(() => {
     since = scenarios.checkpoint()
     id = lead().post("/accounts", `{"name":"ann","role":"editor"}`).int_at("id")
-    client = lead().with_header("idempotency-key", "k")
+    client = keyed("k")
     token = client.post("/accounts/{id}/token", "").text_at("token")
     ann = anonymous().with_header("authorization", "Bearer {token}")
     stranger = anonymous().with_header("authorization", "Bearer {token}x")

@@ -1,17 +1,14 @@
 // A player's id never comes to mean somebody else.
-import json { Json }
 import keys
 import server/scenarios
 import ./helpers {
-  add_player, add_team, lead, lineup_of, release_edition, save_formation, start_edition,
-  transfer_to, with_server,
+  add_player, add_team, discard_edition, is_refused, lead, lineup_of, listed, release_edition,
+  save_formation, start_edition, transfer_to, with_server,
 }
 import ./samples { open_plan }
 import ./window_league { ask, window_of }
 
 with scenarios, Keys, keys.KeyChecks = helpers.fake_keys()
-
-fn discard(year: Int) { expect lead().delete("/editions/{year}").status() == 204 }
 
 fn restart_server() {
   scenarios.kill()
@@ -21,7 +18,7 @@ fn restart_server() {
 test "a late request about a discarded draft's player finds nobody" {
   with_server(() => {
     expect start_edition(2027).status() == 201 and add_player(2027, 84, [:striker]) == 1
-    discard(2027)
+    discard_edition(2027)
     restart_server()
     _ = start_edition(2027)
     teo = add_player(2027, 60, [:striker])
@@ -29,7 +26,7 @@ test "a late request about a discarded draft's player finds nobody" {
     expect lead().put("/editions/2027/players/1/retirement", "").status() == 404
     expect teo > 1 and lead().get("/editions/2027/players/1").status() == 404
     refusal = lead().post("/editions/2027/windows", window_of([ask("retire", 1)]))
-    expect refusal.status() == 422 and refusal.text_at("code") == "bad_moves"
+    expect is_refused(refusal, 422, "bad_moves")
     expect refusal.text_at("problems.0.code") == "no_such_player"
     expect lead().get("/editions/2027/players/{teo}").json_at("is_retired") == "false"
   })
@@ -44,7 +41,7 @@ test "a copy keeps its players' ids, and numbers a new placeholder after a disca
     _ = (release_edition(2027), start_edition(2028))
     expect lead().put("/editions/2028/players/1/retirement", "").int_at("teams.0.joined.0.id") == 12
     expect add_player(2028, 84, [:striker]) == 13
-    discard(2028)
+    discard_edition(2028)
 
     expect start_edition(2029).status() == 201 and lineup_of(2029, rovers, "Home")[0] == gus
     stand_ins = ["windows/preview", "windows/preview", "windows"].map(path => {
@@ -73,13 +70,6 @@ type Step =
   | release
   | restart_server
 
-data Listed is Json { id: Int }
-
-fn ids_in(year: Int) -> List<Int> {
-  page = lead().get("/editions/{year}/players")
-  json.decode<List<Listed>>(page.json_at("items")).map(each => each.id)
-}
-
 // There's always a draft, which has the club 1. `signed` is the latest goalkeeper, who may be gone.
 data League { year: Int = 2028, signed: Int = 0, window: Int = 0 }
 
@@ -105,7 +95,7 @@ fn League.play(edit self, step: Step) {
     }
     :undo_window => _ = lead().delete("{path}/windows/{@window}")
     :discard => {
-      discard(@year)
+      discard_edition(@year)
       @start_next()
     }
     :release => {
@@ -121,9 +111,9 @@ fn play(steps: [Step]) {
   _ = start_edition(2028)
   var league = League {}, highest = 0, released = List<Int>()
   for step in steps {
-    before = ids_in(league.year)
+    before = listed<Int>("/editions/{league.year}/players", "id")
     league.play(step)
-    after = ids_in(league.year)
+    after = listed<Int>("/editions/{league.year}/players", "id")
     if step == :release { released = before }
     if step is :discard | :release {
       expect after == released

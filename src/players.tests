@@ -1,7 +1,7 @@
 import keys
 import server/scenarios { anonymous }
 import ./helpers {
-  add_editor, add_player, lead, lineup_of, set_up_league, release_edition, start_edition,
+  add_editor, add_player, keyed, lead, lineup_of, release_edition, set_up_league, start_edition,
   with_server,
 }
 
@@ -45,7 +45,7 @@ test "a player needs a name, a position and a rating from 1 to 99, and can't pos
 test "a retry doesn't add a player twice, even if a reply is lost" {
   with_server(() => {
     _ = start_edition(2027)
-    client = lead().with_header("idempotency-key", "k")
+    client = keyed("k")
     body = `{"name":"Ivo","positions":["striker"],"rating":50}`
     _ = simulate(only: [:lost_reply], () => client.post("/editions/2027/players", body))
     expect client.post("/editions/2027/players", body).int_at("id") == 1

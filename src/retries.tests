@@ -5,17 +5,13 @@ import tasks
 import server/scenarios { Reply, TestClient }
 import server/test_db
 import ./helpers {
-  add_editor, contents_of, execute, lead, release_edition, set_up_league, start_edition,
-  with_server,
+  add_editor, contents_of, discard_edition, execute, keyed, lead, listed, path_for, release_edition,
+  served_writes, set_up_league, start_edition, with_server,
 }
 import ./samples
 import ./database
 
 with scenarios, Keys, keys.KeyChecks = helpers.fake_keys()
-
-fn keyed(key: Str, client: TestClient = lead()) -> TestClient {
-  client.with_header("idempotency-key", key)
-}
 
 fn striker(name: Str) -> Text {
   json.object().put("name", name).put("positions", ["striker"]).int("rating", 84).finish()
@@ -23,13 +19,6 @@ fn striker(name: Str) -> Text {
 
 fn sign(client: TestClient, name: Str) -> Reply {
   client.post("/editions/2027/players", striker(name))
-}
-
-fn discard(year: Int) { expect lead().delete("/editions/{year}").status() == 204 }
-
-fn names_at(path: Str) -> List<Text> {
-  page = lead().get(path)
-  List.filled_by(page.int_at("items.size"), at => page.text_at("items.{at}.name"))
 }
 
 // Returns the replies' bodies.
@@ -45,8 +34,8 @@ fn run_import() -> List<Text> {
 }
 
 fn expect_imported(year: Int) {
-  expect names_at("/editions/{year}/teams") == ["Harbour Rovers"]
-  expect names_at("/editions/{year}/players") == ["Ivo Brandt"]
+  expect listed<Text>("/editions/{year}/teams", "name") == ["Harbour Rovers"]
+  expect listed<Text>("/editions/{year}/players", "name") == ["Ivo Brandt"]
   club = lead().get("/editions/{year}/teams").int_at("items.0.id")
   expect lead().get("/editions/{year}/players").int_at("items.0.club_id") == club
 }
@@ -54,7 +43,7 @@ fn expect_imported(year: Int) {
 test "an import into a restarted draft is saved, and only once" {
   with_server(() => {
     _ = run_import()
-    discard(2027)
+    discard_edition(2027)
     replies = run_import()
     expect_imported(2027)
     expect run_import() == replies
@@ -65,14 +54,14 @@ test "an import into a restarted draft is saved, and only once" {
 test "a discarded draft's key is refused or carried out as if it had never been sent" {
   with_server(() => {
     _ = run_import()
-    discard(2027)
+    discard_edition(2027)
     expect sign(keyed("p1"), "Ivo Brandt").status() == 404
     expect start_edition(2027).status() == 201 and sign(lead(), "Teo Marsh").int_at("id") == 2
 
     ivo = sign(keyed("p1"), "Ivo Brandt")
     expect ivo.status() == 201 and ivo.int_at("id") == 3
     expect sign(keyed("p1"), "Max Orr").status() == 409
-    expect names_at("/editions/2027/players") == ["Teo Marsh", "Ivo Brandt"]
+    expect listed<Text>("/editions/2027/players", "name") == ["Teo Marsh", "Ivo Brandt"]
   })
 }
 
@@ -80,9 +69,9 @@ test "a discard frees another account's keys, even for a different request" {
   with_server(() => {
     ann = keyed("p1", add_editor("ann"))
     expect start_edition(2027).status() == 201 and sign(ann, "Ivo Brandt").status() == 201
-    discard(2027)
+    discard_edition(2027)
     expect start_edition(2027).status() == 201 and sign(ann, "Teo Marsh").status() == 201
-    expect names_at("/editions/2027/players") == ["Teo Marsh"]
+    expect listed<Text>("/editions/2027/players", "name") == ["Teo Marsh"]
   })
 }
 
@@ -98,7 +87,7 @@ test "a discard's own key is remembered, and so is an account's" {
     expect start_edition(2027).status() == 201 and sign(lead(), "Ivo Brandt").status() == 201
 
     expect keyed("d1").delete("/editions/2027").status() == 204
-    expect names_at("/editions/2027/players") == ["Ivo Brandt"]
+    expect listed<Text>("/editions/2027/players", "name") == ["Ivo Brandt"]
     again = add_ana()
     expect again.status() == 201 and again.int_at("id") == 2
     expect test_db.rows("select id from account").size == 2
@@ -112,7 +101,7 @@ test "a discard frees the keys of a copied draft, and not those of the released 
     released = contents_of(2027)
     expect start_edition(2028).status() == 201
     expect keyed("r1").put("/editions/2028/players/1/retirement", "").status() == 200
-    discard(2028)
+    discard_edition(2028)
     expect start_edition(2028).status() == 201
     expect_imported(2028)
 
@@ -129,7 +118,7 @@ test "a key that has expired and is then used for an account no longer goes with
     expect start_edition(2027).status() == 201 and sign(keyed("a1"), "Ivo Brandt").status() == 201
     scenarios.wait(25h)
     expect add_ana().int_at("id") == 2
-    discard(2027)
+    discard_edition(2027)
     expect add_ana().int_at("id") == 2
   })
 }
@@ -146,7 +135,7 @@ test "whichever draft an edit and its twin reach during a restart, the new one h
       }),
       () => {
         scenarios.wait(head_start)
-        discard(2027)
+        discard_edition(2027)
         expect start_edition(2027).status() == 201
       },
     )
@@ -157,7 +146,7 @@ test "whichever draft an edit and its twin reach during a restart, the new one h
       expect lead().get("/editions/2027/players/{id}").text_at("name") == "From {i}"
     }
 
-    expect names_at("/editions/2027/players").sorted() == ["From 0", "From 1"]
+    expect listed<Text>("/editions/2027/players", "name").sorted() == ["From 0", "From 1"]
   })
 }
 
@@ -189,7 +178,7 @@ test "a retried request for a token changes nothing, and shows no token" {
 
     second = ask_for_token("t2").text_at("token")
     expect not signs_in(first) and start_edition(2027).status() == 201
-    discard(2027)
+    discard_edition(2027)
     refusals = [retry, ask_for_token("t1"), ask_for_token("a1")]
     expect refusals.map(reply => (reply.status(), reply.text_at("code")))
       == [(409, "already_done"), (409, "already_done"), (409, "key_reused")]
@@ -223,13 +212,13 @@ test "an import from before keys went with their draft is freed by its discard" 
     expect keyed("d1").delete("/editions/2027").status() == 204
     replies = run_import()
     was_discarded = each(false, true)
-    if was_discarded { discard(2027) }
+    if was_discarded { discard_edition(2027) }
 
     execute("alter table acted_once enable trigger tie_key_to_draft")
     execute(database.Migrations.steps[33].statement())  // earlier_keys_go_with_the_draft
     if not was_discarded {
       expect run_import() == replies
-      discard(2027)
+      discard_edition(2027)
     }
 
     _ = run_import()
@@ -265,11 +254,9 @@ fn edits() -> List<(Text, Text, Text)> {
 // This asks the server for its routes, so it fails until a new edit is listed above.
 test "every edit is saved once in each draft that it's sent to" {
   with_server(() => {
-    served = scenarios.served_routes()
-      .filter(((method, pattern)) => method != "GET" and pattern.starts_with("/editions/:year/"))
-
-    listed = edits().map(((method, pattern, _)) => (method, "/editions/:year{pattern}"))
-    expect served.filter(route => not listed.has(route))
+    served = served_writes().filter(((_, pattern)) => pattern.starts_with("/editions/:year/"))
+    covered = edits().map(((method, pattern, _)) => (method, "/editions/:year{pattern}"))
+    expect served.filter(route => not covered.has(route))
       == [("POST", "/editions/:year/release"), ("POST", "/editions/:year/windows/preview")]
 
     _ = set_up_league()
@@ -278,7 +265,7 @@ test "every edit is saved once in each draft that it's sent to" {
       expect start_edition(2028).status() == 201
       for number, (method, pattern, body) in edits() {
         id = if pattern.starts_with("/windows") { window_id } else { 1 }
-        path = "/editions/2028" + pattern.replace(":id", "{id}").replace(":name", "Cup")
+        path = path_for("/editions/:year{pattern}", 2028, id, "Cup")
         before = contents_of(2028)
         first = keyed("e{number}").call(method, path, body)
         after = contents_of(2028)
@@ -289,7 +276,7 @@ test "every edit is saved once in each draft that it's sent to" {
         expect contents_of(2028) == after
       }
 
-      discard(2028)
+      discard_edition(2028)
     }
   })
 }
@@ -309,14 +296,14 @@ const leads_writes: List<(Str, Str, Str)> = [
 // With the test above, this covers every route that saves anything.
 test "the retry of a lead's write changes no row, and its key is refused for another request" {
   with_server(() => {
-    for (method, pattern) in scenarios.served_routes() {
+    for (method, pattern) in served_writes() {
       is_listed = leads_writes.any(write => write.0 == method and write.1 == pattern)
-      expect is_listed or method == "GET" or pattern.starts_with("/editions/:year/")
+      expect is_listed or pattern.starts_with("/editions/:year/")
     }
 
     _ = start_edition(2027)
     for number, (method, pattern, body) in leads_writes {
-      (client, path) = (keyed("w{number}"), pattern.replace(":id", "2").replace(":year", "2027"))
+      (client, path) = (keyed("w{number}"), path_for(pattern))
       expect client.call(method, path, body).status() < 300
       rows = test_db.read_rows()
       _ = client.call(method, path, body)
@@ -417,7 +404,9 @@ fn play(steps: [Step]) {
     expect test_db.rows("select id from account").size == model.accounts
     edition = "/editions/{model.year}"
     expect lead().get(edition).status() == if model.has_draft { 200 } else { 404 }
-    if model.has_draft { expect names_at("{edition}/players") == model.players }
+    if model.has_draft {
+      expect listed<Text>("{edition}/players", "name") == model.players
+    }
   }
 }
 

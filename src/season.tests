@@ -5,8 +5,8 @@ import keys
 import server/scenarios { Reply }
 import ./formation { Duty }
 import ./helpers {
-  add_player, add_team, contents_of, lead, release_edition, select, start_edition, transfer_to,
-  with_server,
+  add_player, add_team, contents_of, is_refused, lead, release_edition, select, start_edition,
+  transfer_to, with_server,
 }
 import ./player { Position }
 import ./reports { Person, PlayerChange, TeamChange, Unfinished, all_pages }
@@ -146,7 +146,7 @@ fn Season.send_back(edit self, pick: Pick, duty: Duty, at: Int) {
     plan.duties[duty.name] = named.id
     reply = lead().put(path, json.encode(plan))
     if named.is_placeholder and sheets.heir(saved, team, duty.name) != named.id {
-      expect (reply.status(), reply.text_at("code")) == (409, "placeholder")
+      expect is_refused(reply, 409, "placeholder")
       expect sheets_of(@year) == before
     } else {
       expect reply.status() == 200 and sheets_of(@year)[team.id].formations[name] == plan
@@ -300,7 +300,7 @@ fn Season.undo(edit self, back: Pick) {
   is_as_left = window.people.all(((_, left)) => @people.any(it => it.unnamed() == left.unnamed()))
     and window.teams.all(((_, left)) => teams.any((_, it) => unnamed(it) == unnamed(left)))
   if not is_as_left {
-    expect reply.status() == 409 and reply.text_at("code") == "changed_since" and now == teams
+    expect is_refused(reply, 409, "changed_since") and now == teams
     return
   }
 

@@ -1,7 +1,7 @@
 // Teams as the API shows them, and what the notes say of their lineups. This calls none of the
 // server's code.
 import json { Json }
-import ./helpers { lead }
+import ./helpers { listed }
 import ./player { Position }
 import ./team { Kind }
 
@@ -32,8 +32,7 @@ pub const duty_names: List<Text> = ["captain", "penalties", "free_kicks", "corne
 
 // An edition's teams, by their ids.
 pub fn sheets_of(year: Int) -> Map<Int, Sheet> {
-  teams = lead().get("/editions/{year}/teams")
-  ids = List.filled_by(teams.int_at("items.size"), at => teams.int_at("items.{at}.id"))
+  ids = listed<Int>("/editions/{year}/teams", "id")
   Map.of(ids, id => (id, json.decode_strict<Sheet>(helpers.sheet(year, id).body)))
 }
 

@@ -2,7 +2,7 @@
 import keys
 import tasks
 import server/scenarios { TestClient }
-import ./helpers { contents_of, keep_draft_busy, lead, set_up_league, with_server }
+import ./helpers { contents_of, keep_draft_busy, lead, listed, set_up_league, with_server }
 
 with scenarios, Keys, keys.KeyChecks = helpers.fake_keys()
 
@@ -39,20 +39,13 @@ fn statuses(clients: [TestClient]) -> List<Int> {
   clients.map(client => client.get("/editions").status())
 }
 
-// Each account's id, and whether it has a token.
-fn listed() -> List<(Int, Bool)> {
-  page = lead().get("/accounts")
-  List.filled_by(page.int_at("items.size"), at => {
-    (page.int_at("items.{at}.id"), page.json_at("items.{at}.has_token") == "true")
-  })
-}
-
 test "a removal ends the tokens that the account handed out, and those handed out with them" {
   with_server(() => {
     staff = set_up_staff()
     remove(ana)
     expect statuses([staff.ana, staff.bo, staff.cy, staff.di]) == [401, 401, 401, 200]
-    expect listed() == [(1, true), (bo, false), (cy, false), (di, true)]
+    expect listed<Int>("/accounts", "id") == [1, bo, cy, di]
+    expect listed<Bool>("/accounts", "has_token") == [true, false, false, true]
     expect statuses([give_token(lead(), bo)]) == [200]
   })
 }
@@ -129,7 +122,8 @@ test "a token that's handed out during a removal is refused, or ends with the re
 
     expect reply.status() == if is_removal_first { 401 } else { 201 }
     expect statuses([staff.bo, staff.di]) == [401, if is_removal_first { 200 } else { 401 }]
-    expect listed() == [(1, true), (bo, false), (cy, false), (di, is_removal_first)]
+    expect listed<Int>("/accounts", "id") == [1, bo, cy, di]
+    expect listed<Bool>("/accounts", "has_token") == [true, false, false, is_removal_first]
   })
 }
 
@@ -181,8 +175,10 @@ fn play(steps: [Step]) {
 
     expect statuses(tokens.map(token => token.client))
       == tokens.map(token => if token.works { 200 } else { 401 })
-    expect listed()
-      == ([1] + seated).sorted().map(id => (id, tokens.any(it => it.account == id and it.works)))
+    accounts = ([1] + seated).sorted()
+    expect listed<Int>("/accounts", "id") == accounts
+    expect listed<Bool>("/accounts", "has_token")
+      == accounts.map(id => tokens.any(it => it.account == id and it.works))
   }
 }
 

@@ -1,9 +1,10 @@
 import keys
 import sim
 import tasks
-import server/scenarios { Reply }
+import server/scenarios
 import ./helpers {
-  add_player, contents_of, lead, lineup_of, release_edition, sheet, start_edition, with_server,
+  add_player, contents_of, is_refused, keyed, lead, lineup_of, release_edition, sheet,
+  start_edition, with_server,
 }
 import ./window_league {
   ask, five_moves, has_no_changes, ivo, jon, kit, leo, maxi, ned, norland, preview_window, profile,
@@ -13,10 +14,6 @@ import ./sheets
 import ./samples
 
 with scenarios, Keys, keys.KeyChecks = helpers.fake_keys()
-
-fn is_changed_since(reply: Reply) -> Bool {
-  reply.status() == 409 and reply.text_at("code") == "changed_since"
-}
 
 fn amend(id: Int, body: Str) {
   expect lead().patch("/editions/2028/players/{id}", body).status() == 200
@@ -47,7 +44,8 @@ test "a member's new position stops an undo, but names, ratings and new players 
     set_up()
     id = save_window(the_swap()).int_at("id")
     amend(jon, `{"positions":["striker","attacking_midfield"]}`)
-    expect is_changed_since(undo_window(id)) and profile(leo).int_at("club_id") == rovers
+    expect is_refused(undo_window(id), 409, "changed_since")
+      and profile(leo).int_at("club_id") == rovers
 
     amend(jon, `{"positions":["striker"]}`)
     expect lead().patch("/editions/2028/teams/{rovers}", `{"name":"Harbour Rovers"}`).status()
@@ -74,13 +72,13 @@ test "windows are undone from the latest back, and not after a team is disbanded
     expect lineup_of(2028, norland, "Home")[10] == 34
       and profile(34).json_at("is_placeholder") == "true"
 
-    expect is_changed_since(undo_window(first))
+    expect is_refused(undo_window(first), 409, "changed_since")
     expect undo_window(second).status() == 200 and undo_window(first).status() == 200
     expect has_no_changes()
 
     again = save_window(the_swap()).int_at("id")
     expect lead().delete("/editions/2028/teams/{united}").status() == 204
-    expect is_changed_since(undo_window(again))
+    expect is_refused(undo_window(again), 409, "changed_since")
   })
 }
 
@@ -103,7 +101,7 @@ test "each kind of later work stops an undo, which then changes nothing" {
 
     expect lead().call(method, "/editions/2028/{path}", body).status() < 300
     before = contents_of(2028)
-    expect is_changed_since(undo_window(id))
+    expect is_refused(undo_window(id), 409, "changed_since")
     expect contents_of(2028) == before and windows_of(2028).size == 1
   })
 }
@@ -114,7 +112,7 @@ test "a released edition keeps its list of windows, which the next doesn't inher
     id = save_window(the_swap()).int_at("id")
     expect release_edition(2028).status() == 200
     for reply in [save_window(five_moves()), preview_window(five_moves()), undo_window(id)] {
-      expect reply.status() == 409 and reply.text_at("code") == "released"
+      expect is_refused(reply, 409, "released")
     }
 
     expect windows_of(2028).map(listed => listed.id) == [id]
@@ -127,7 +125,7 @@ test "a released edition keeps its list of windows, which the next doesn't inher
 test "a retry of a window that has been undone saves nothing" {
   with_server(() => {
     set_up()
-    client = lead().with_header("idempotency-key", "w1")
+    client = keyed("w1")
     saved = save_window(the_swap(), client)
     expect undo_window(saved.int_at("id")).status() == 200
     expect save_window(the_swap(), client).body == saved.body
@@ -176,8 +174,8 @@ test "whatever fails, a window is undone whole or not at all" {
 test "after a release, a retry of a saved window or undo is told that it's done" {
   with_server(() => {
     set_up()
-    saving = lead().with_header("idempotency-key", "w1")
-    undoing = lead().with_header("idempotency-key", "u1")
+    saving = keyed("w1")
+    undoing = keyed("u1")
     path = "/editions/2028/windows/{save_window(the_swap(), saving).int_at("id")}"
     expect undoing.delete(path).status() == 200 and release_edition(2028).status() == 200
     expect undoing.delete(path).text_at("code") == "already_done"

@@ -3,15 +3,16 @@ import sim
 import tasks
 import server/scenarios { Reply, TestClient }
 import server/test_db
-import ./helpers { add_editor, contents_of, lead, lineup_of, sheet, start_edition, with_server }
+import ./helpers {
+  add_editor, contents_of, discard_edition, is_refused, keyed, lead, lineup_of, sheet,
+  start_edition, with_server,
+}
 import ./window_league {
   ask, five_moves, gus, has_no_changes, ivo, jon, kit, leo, maxi, ned, norland, preview_window,
   profile, rovers, set_up, teams_in, the_swap, united, window_of, Listed, save_window, windows_of,
 }
 
 with scenarios, Keys, keys.KeyChecks = helpers.fake_keys()
-
-fn keyed(key: Str) -> TestClient { lead().with_header("idempotency-key", key) }
 
 // Who a reply says has joined and left a team, and who has each slot and duty that changed.
 data Gist {
@@ -96,7 +97,8 @@ test "two strikers swap clubs, and take each other's slots and duties, in either
     expect sheet(2028, norland).body == sheet(2027, norland).body
     swapped = contents_of(2028)
 
-    expect lead().delete("/editions/2028").status() == 204 and start_edition(2028).status() == 201
+    discard_edition(2028)
+    expect start_edition(2028).status() == 201
     expect windows_of(2028) == []
     expect save_window(the_swap().reversed()).json_at("teams") == reply.json_at("teams")
     expect contents_of(2028) == swapped
@@ -140,7 +142,7 @@ test "every bad move is listed, with its first fault" {
     ]
 
     for reply in [save_window(asks), preview_window(asks)] {
-      expect reply.status() == 422 and reply.text_at("code") == "bad_moves"
+      expect is_refused(reply, 422, "bad_moves")
       expect reply.json_at("problems")
         == `[{"move":1,"code":"no_such_player"},{"move":2,"code":"placeholder"},`
           + `{"move":3,"code":"no_such_team"},{"move":4,"code":"moved_twice"},`
@@ -188,7 +190,7 @@ test "full squads can swap players, but not gain one" {
     expect save_window(filling).status() == 201 and save_window(the_swap()).status() == 201
     one_more = [ask("transfer", ned, rovers)]
     for reply in [save_window(one_more), preview_window(one_more)] {
-      expect reply.status() == 409 and reply.text_at("code") == "squad_full"
+      expect is_refused(reply, 409, "squad_full")
     }
 
     expect save_window(one_more + [ask("retire", 999)]).text_at("code") == "bad_moves"
