@@ -2,18 +2,17 @@
 import server/scenarios
 import server/test_db
 import ./helpers {
-  contents_of, lead, lineup_of, release_edition, set_up_league, sheet, start_edition, with_server,
+  contents_of, in_draft, lead, lineup_of, release_edition, set_up_league, sheet, start_edition,
+  with_server,
 }
 
 with scenarios, Keys, keys.KeyChecks = helpers.fake_keys()
+with db.Db = test_db.of_scene()
 
 fn write_team(year: Int, team_id: Int, statements: fn(TeamDraft) -> List<sql.Statement>) {
-  with db.Pool = db.new_pool(), db.Db = test_db.of_scene() {
-    db.transaction(tx => {
-      draft = lock_draft(edit tx, year)
-      for statement in statements(draft.team(team_id)) { tx.execute(statement) }
-    })
-  }
+  in_draft(year, (tx, draft) => {
+    for statement in statements(draft.team(team_id)) { tx.execute(statement) }
+  })
 }
 
 test "deleting all of a team's rows touches no other team, no other year and no real player" {

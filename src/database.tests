@@ -5,8 +5,8 @@ import server/db
 import server/scenarios
 import server/test_db
 import ./helpers {
-  add_player, contents_of, lead, release_edition, set_up_league, start_edition, with_server,
-  with_token,
+  add_player, contents_of, execute, lead, release_edition, set_up_league, start_edition,
+  with_server, with_token,
 }
 import ./main
 import ./window_league
@@ -15,12 +15,7 @@ with scenarios, Keys, keys.KeyChecks = helpers.fake_keys()
 
 // Returns why the database refused the statement, or none if it accepted it.
 fn refusal_of(statement: Sql) -> Text? {
-  with db.Pool = db.new_pool(), db.Db = test_db.of_scene() {
-    db.transaction(tx => tx.execute(db.unchecked(statement))) catch e {
-      return e.operator_message()
-    }
-  }
-
+  execute(statement) catch e { return e.operator_message() }
   none
 }
 

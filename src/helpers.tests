@@ -1,12 +1,13 @@
 // What the scenes share. They run the real server beside an empty database, on a simulated network
 // and clock.
+import error
 import json { Json }
 import keys { FakeKeys }
 import sql
-import server/db { Schema }
+import server/db { Schema, Tx }
 import server/scenarios { Reply, TestClient, as_user }
 import server/test_db
-import ./access { Role }
+import ./access { Draft, Role }
 import ./database
 import ./formation { Plan }
 import ./main
@@ -147,18 +148,26 @@ pub fn set_up_league() -> League {
 
 // ## The database
 
-// Holds the draft's lock, as a long edit would.
-pub fn keep_draft_busy(year: Int, time: Duration) {
-  until = Clock.monotonic() + time
-  with db.Pool = db.new_pool(), db.Db = test_db.of_scene() {
-    db.transaction(tx => {
-      while Clock.monotonic() < until { _ = access.lock_draft(edit tx, year) }
-    })
-  }
+// Sends one statement in a transaction of its own, as another program might.
+pub fn execute(statement: Sql) {
+  with db.Db = test_db.of_scene() { db.transaction(tx => tx.execute(db.unchecked(statement))) }
 }
 
-pub fn execute(statement: Sql) {
-  with db.Pool = db.new_pool(), db.Db = test_db.of_scene() {
-    db.transaction(tx => tx.execute(db.unchecked(statement)))
+// Runs `work` in a transaction that holds the draft, as an edit does. A closure takes its providers
+// from where it's written, so the caller needs `with db.Db = test_db.of_scene()`.
+pub fn in_draft(year: Int, work: fn(edit Tx, Draft) fails error.Error) {
+  db.transaction(tx => {
+    draft = access.lock_draft(edit tx, year)
+    work(edit tx, draft)
+  })
+}
+
+// Holds the draft's lock, as a long edit would. A transaction can't sleep, so it keeps asking.
+pub fn keep_draft_busy(year: Int, time: Duration) {
+  until = Clock.monotonic() + time
+  with db.Db = test_db.of_scene() {
+    in_draft(year, (tx, _) => {
+      while Clock.monotonic() < until { _ = tx.one<Int>("select 1") }
+    })
   }
 }

@@ -1,34 +1,32 @@
 import keys
 import server/scenarios
 import server/test_db
-import ./helpers { lineup_of, set_up_league, transfer_to, with_server }
+import ./helpers { in_draft, lineup_of, set_up_league, transfer_to, with_server }
 import ./samples
 
 with scenarios, Keys, keys.KeyChecks = helpers.fake_keys()
+with db.Db = test_db.of_scene()
 
 test "two clubs that are saved together can swap players" {
   with_server(() => {
     league = set_up_league()
     keeper = helpers.add_player(2027, 60, [:goalkeeper])
     expect transfer_to(2027, keeper, league.city).status() == 200
-    with db.Pool = db.new_pool(), db.Db = test_db.of_scene() {
-      db.transaction(tx => {
-        draft = access.lock_draft(edit tx, 2027)
-        batch = revise_teams(edit tx, draft, [league.rovers, league.city], edited => {
-          (leaving, joining) = if edited.id == league.city {
-            (keeper, league.star)
-          } else {
-            (league.star, keeper)
-          }
+    in_draft(2027, (tx, draft) => {
+      batch = revise_teams(edit tx, draft, [league.rovers, league.city], edited => {
+        (leaving, joining) = if edited.id == league.city {
+          (keeper, league.star)
+        } else {
+          (league.star, keeper)
+        }
 
-          _ = edited.squad.swap_remove(leaving)
-          edited.squad[joining] =
-            samples.real(60, [if joining == keeper { :goalkeeper } else { :striker }])
-        })
-
-        save_teams(edit tx, draft, batch)
+        _ = edited.squad.swap_remove(leaving)
+        edited.squad[joining] =
+          samples.real(60, [if joining == keeper { :goalkeeper } else { :striker }])
       })
-    }
+
+      save_teams(edit tx, draft, batch)
+    })
 
     expect lineup_of(2027, league.rovers, "Home")[0] == keeper
     city = lineup_of(2027, league.city, "Home")
