@@ -3,7 +3,7 @@ import keys
 import server/scenarios { BodyType, anonymous }
 import server/test_db
 import ./helpers { add_editor, lead, path_for, served_writes, set_up_league, with_server }
-import ./window_league { ask, window_of }
+import ./window_requests { ask, window_of }
 
 with scenarios, Keys, keys.KeyChecks = helpers.fake_keys()
 

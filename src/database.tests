@@ -9,7 +9,7 @@ import ./helpers {
   with_server, with_token,
 }
 import ./main
-import ./window_league
+import ./window_requests { ask, window_of }
 
 with scenarios, Keys, keys.KeyChecks = helpers.fake_keys()
 
@@ -189,7 +189,7 @@ fn keep_only(rule: Str) {
 // The window changes nothing.
 fn set_up_every_table() {
   league = set_up_league()
-  body = window_league.window_of([window_league.ask("transfer", league.star, league.rovers)])
+  body = window_of([ask("transfer", league.star, league.rovers)])
   expect lead().post("/editions/2027/windows", body).status() == 201
 }
 

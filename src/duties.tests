@@ -4,56 +4,19 @@ import tasks
 import server/scenarios { Reply, TestClient }
 import ./formation { Plan }
 import ./helpers {
-  add_editor, add_team, contents_of, is_refused, keyed, lead, lineup_of, release_edition,
-  save_formation, select, start_edition, transfer_to, with_server,
+  add_editor, contents_of, is_refused, keyed, lead, lineup_of, release_edition, save_formation,
+  start_edition, transfer_to, with_server,
+}
+import ./named_league {
+  dan, gus, has_no_changes, ivo, leo, norland, rovers, set_up_for_duties, united, wes,
 }
 import ./player { Position }
-import ./reports { TeamChange, all_pages }
-import ./samples { open_plan }
+import ./reports { TeamChange, all_pages, teams_in }
+import ./samples { four_three_three }
 import ./sheets { sheets_of }
-import ./window_league { ask, has_no_changes, save_window, teams_in, undo_window }
+import ./window_requests { ask, save_window, undo_window }
 
 with scenarios, Keys, keys.KeyChecks = helpers.fake_keys()
-
-const rovers = 1
-const norland = 2
-const united = 3
-
-const gus = 1
-const dan = 2
-const ivo = 3
-const wes = 4
-const leo = 5
-
-fn four_three_three() -> Plan {
-  var plan = open_plan()
-  plan.slots[9].position = :defensive_midfield
-  plan
-}
-
-// Leaves 2027 released, and 2028 as its untouched draft. Each real player starts in all of their
-// teams' formations, and Dan has every duty. United have no formation.
-fn set_up() {
-  _ = start_edition(2027)
-  _ = (add_team(2027, "Rovers", :club), add_team(2027, "Norland", :national))
-  _ = add_team(2027, "United", :club)
-  for (id, name, position, rating) in [
-    (gus, "Gus", Position.goalkeeper, 70),
-    (dan, "Dan", :center_back, 88),
-    (ivo, "Ivo", :striker, 84),
-    (wes, "Wes", :left_wing, 75),
-    (leo, "Leo", :striker, 80),
-  ] {
-    body = json.object().put("name", name).put("rating", rating).put("positions", [position])
-    expect lead().post("/editions/2027/players", body.finish()).int_at("id") == id
-    _ = transfer_to(2027, id, if id == leo { united } else { rovers })
-  }
-
-  for id in [dan, ivo] { _ = select(2027, id, norland) }
-  for id in [rovers, norland] { _ = save_formation(2027, id, "4-4-2", open_plan()) }
-  _ = save_formation(2027, rovers, "4-3-3", four_three_three())
-  expect release_edition(2027).status() == 200 and start_edition(2028).status() == 201
-}
 
 fn body_of(duties: [(Str, Int)]) -> Text {
   json.encode(Map.of(duties, ((duty, id)) => (Text(duty), id)))
@@ -72,7 +35,7 @@ fn expect_holders(holders: [Int], team_id: Int = rovers, year: Int = 2028) {
 
 test "named duties pass on in every formation, and the reply shows just that" {
   with_server(() => {
-    set_up()
+    set_up_for_duties()
     reply = give([("penalties", ivo), ("corners", wes)])
     expect reply.status() == 200
     [change] = teams_in(reply) else panic("one team changes")
@@ -96,7 +59,7 @@ test "named duties pass on in every formation, and the reply shows just that" {
 
 test "only formations that change are listed, a goalkeeper may kick, and sides are separate" {
   with_server(() => {
-    set_up()
+    set_up_for_duties()
     var plan = json.decode<Plan>(helpers.sheet(2028, rovers).json_at("formations.4-3-3"))
     plan.duties.captain = ivo
     expect save_formation(2028, rovers, "4-3-3", plan).status() == 200
@@ -115,15 +78,15 @@ test "only formations that change are listed, a goalkeeper may kick, and sides a
 
 test "a body of another form, an unknown team, no formation and a released edition are refused" {
   with_server(() => {
-    set_up()
+    set_up_for_duties()
     for body in [
       `{}`,
       `null`,
       `{"captain":null}`,
-      `{"captain":3,"corners":null}`,
-      `{"throw_ins":3}`,
-      `{"captain":3,"throw_ins":3}`,
-      `{"captain":"3"}`,
+      `{"captain":2,"corners":null}`,
+      `{"throw_ins":2}`,
+      `{"captain":2,"throw_ins":2}`,
+      `{"captain":"2"}`,
     ] {
       expect lead().patch("/editions/2028/teams/{rovers}/duties", body).status() == 400
     }
@@ -142,7 +105,7 @@ test "a body of another form, an unknown team, no formation and a released editi
 
 test "a stranger or a placeholder is refused, and the first in the order of the duties decides" {
   with_server(() => {
-    set_up()
+    set_up_for_duties()
     (ours, theirs) = (lineup_of(2028, rovers, "4-4-2")[1], lineup_of(2028, norland, "4-4-2")[1])
     expect is_refused(give([("captain", ivo), ("corners", leo)]), 422, "not_in_squad")
     expect is_refused(give([("captain", 999)]), 422, "not_in_squad")
@@ -157,7 +120,7 @@ test "a stranger or a placeholder is refused, and the first in the order of the 
 
 test "a player who's on the bench in any formation is refused, after the other refusals" {
   with_server(() => {
-    set_up()
+    set_up_for_duties()
 
     // Leo partners Ivo in the 4-4-2, but the 4-3-3 has one striker. The second keeper never plays.
     keeper = helpers.add_player(2028, 50, [:goalkeeper])
@@ -181,7 +144,7 @@ test "a player who's on the bench in any formation is refused, after the other r
 
 test "a duty that was set outlasts a new rating, and is passed on as any other" {
   with_server(() => {
-    set_up()
+    set_up_for_duties()
     expect give([("penalties", ivo)]).status() == 200
     expect lead().patch("/editions/2028/players/{wes}", `{"rating":99}`).status() == 200
     expect_holders([dan, ivo, dan, dan])
@@ -192,7 +155,7 @@ test "a duty that was set outlasts a new rating, and is passed on as any other" 
 
 test "a duty that was set stops a window's undo, until it's given back" {
   with_server(() => {
-    set_up()
+    set_up_for_duties()
     id = save_window([ask("leave_club", wes)]).int_at("id")
     expect give([("penalties", ivo)]).status() == 200
     expect is_refused(undo_window(id), 409, "changed_since")
@@ -203,7 +166,7 @@ test "a duty that was set stops a window's undo, until it's given back" {
 
 test "a retry sets nothing again, and the next edition inherits the duties" {
   with_server(() => {
-    set_up()
+    set_up_for_duties()
     ann = add_editor("ann")
     first = give([("captain", ivo)], client: keyed("d1", ann))
     expect first.status() == 200 and give([("captain", wes)], client: ann).status() == 200
@@ -219,7 +182,7 @@ test "a retry sets nothing again, and the next edition inherits the duties" {
 
 test "when duties are set during a retirement, none is lost or left with the retired player" {
   with_server(() => {
-    set_up()
+    set_up_for_duties()
     ann = add_editor("ann")
     head_start = each(0ms, 1ms, 3ms, 10ms)
     replies = tasks.map_index(4, i => match i {
@@ -242,7 +205,7 @@ test "when duties are set during a retirement, none is lost or left with the ret
 test "whatever fails, duties are set in every formation or in none" {
   set_time_limit(5m)
   with_server(() => {
-    set_up()
+    set_up_for_duties()
     faults: List<sim.FaultKind> = each([:crash], copy sim.FaultKind.all)
     reply = simulate(only: faults, () => give([("penalties", ivo), ("corners", wes)]))
     if reply.end is :status(200) or contents_of(2028) != contents_of(2027) {

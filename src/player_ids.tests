@@ -6,7 +6,7 @@ import ./helpers {
   save_formation, start_edition, transfer_to, with_server,
 }
 import ./samples { open_plan }
-import ./window_league { ask, window_of }
+import ./window_requests { ask, window_of }
 
 with scenarios, Keys, keys.KeyChecks = helpers.fake_keys()
 

@@ -1,6 +1,7 @@
 // The lead's reports as the API shows them, and what they should say, worked out from the teams'
 // sheets and a model of the players. This calls none of the server's code.
 import json { Json }
+import server/scenarios { Reply }
 import ./helpers { lead }
 import ./player { Position }
 import ./sheets { Lineup, Sheet, duty_names }
@@ -77,6 +78,11 @@ pub data TeamChange {
 }
 
 pub TeamChange is Json
+
+data Repairs is Json { teams: List<TeamChange> }
+
+// An edit's reply shows each team that it changed in the same way.
+pub fn teams_in(reply: Reply) -> List<TeamChange> { json.decode<Repairs>(reply.body).teams }
 
 fn status_of(is_in_before: Bool, is_in_after: Bool) -> Text {
   if not is_in_before { "added" } else if not is_in_after { "removed" } else { "changed" }

@@ -48,6 +48,13 @@ pub fn open_plan() -> Plan {
   Plan { slots: four_four_two.map(position => PlannedSlot { position }) }
 }
 
+// The same, with a midfielder for one of the strikers.
+pub fn four_three_three() -> Plan {
+  var plan = open_plan()
+  plan.slots[9].position = :defensive_midfield
+  plan
+}
+
 // Players 1 to 11 start in both formations, and the last striker has every duty. The reserves' ids
 // begin at 12.
 pub fn team_with(reserves: [Player], edit next_id: Int) -> Team {

@@ -9,11 +9,11 @@ import ./helpers {
   transfer_to, with_server,
 }
 import ./player { Position }
-import ./reports { Person, PlayerChange, TeamChange, Unfinished, all_pages }
+import ./reports { Person, PlayerChange, TeamChange, Unfinished, all_pages, teams_in }
 import ./samples { four_four_two, four_two_three_one }
 import ./sheets { Lineup, Place, Sheet, expect_repaired, sheets_of }
 import ./team { Kind }
-import ./window_league { Ask, preview_window, save_window, teams_in, undo_window, windows_of }
+import ./window_requests { Ask, preview_window, save_window, undo_window, windows_of }
 
 with scenarios, Keys, keys.KeyChecks = helpers.fake_keys()
 

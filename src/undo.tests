@@ -6,12 +6,14 @@ import ./helpers {
   add_player, contents_of, is_refused, keyed, lead, lineup_of, release_edition, sheet,
   start_edition, with_server,
 }
-import ./window_league {
-  ask, five_moves, has_no_changes, ivo, jon, kit, leo, maxi, ned, norland, preview_window, profile,
-  rovers, save_window, set_up, teams_in, the_swap, undo_window, united, windows_of,
+import ./named_league {
+  five_moves, has_no_changes, ivo, jon, kit, leo, maxi, ned, norland, profile, rovers,
+  set_up_for_windows, the_swap, united,
 }
+import ./reports { teams_in }
 import ./sheets
 import ./samples
+import ./window_requests { ask, preview_window, save_window, undo_window, windows_of }
 
 with scenarios, Keys, keys.KeyChecks = helpers.fake_keys()
 
@@ -21,7 +23,7 @@ fn amend(id: Int, body: Str) {
 
 test "an undo brings back every team and player, with the same placeholders" {
   with_server(() => {
-    set_up()
+    set_up_for_windows()
     saved = save_window(five_moves())
     id = saved.int_at("id")
     reply = undo_window(id)
@@ -41,7 +43,7 @@ test "an undo brings back every team and player, with the same placeholders" {
 
 test "a member's new position stops an undo, but names, ratings and new players don't" {
   with_server(() => {
-    set_up()
+    set_up_for_windows()
     id = save_window(the_swap()).int_at("id")
     amend(jon, `{"positions":["striker","attacking_midfield"]}`)
     expect is_refused(undo_window(id), 409, "changed_since")
@@ -65,7 +67,7 @@ test "a member's new position stops an undo, but names, ratings and new players 
 
 test "windows are undone from the latest back, and not after a team is disbanded" {
   with_server(() => {
-    set_up()
+    set_up_for_windows()
     first = save_window(the_swap()).int_at("id")
     second = save_window([ask("leave_club", leo), ask("leave_national_side", leo)]).int_at("id")
     expect lineup_of(2028, rovers, "Home")[9] == kit
@@ -85,7 +87,7 @@ test "windows are undone from the latest back, and not after a team is disbanded
 // The window takes Max and Ned out of all teams, so only their own records can show some of these.
 test "each kind of later work stops an undo, which then changes nothing" {
   with_server(() => {
-    set_up()
+    set_up_for_windows()
     id = save_window([ask("leave_club", maxi), ask("retire", ned)]).int_at("id")
     (method, path, body) = each(
       ("PUT", "players/{maxi}/club", `{"team_id":1}`),
@@ -108,7 +110,7 @@ test "each kind of later work stops an undo, which then changes nothing" {
 
 test "a released edition keeps its list of windows, which the next doesn't inherit" {
   with_server(() => {
-    set_up()
+    set_up_for_windows()
     id = save_window(the_swap()).int_at("id")
     expect release_edition(2028).status() == 200
     for reply in [save_window(five_moves()), preview_window(five_moves()), undo_window(id)] {
@@ -124,7 +126,7 @@ test "a released edition keeps its list of windows, which the next doesn't inher
 
 test "a retry of a window that has been undone saves nothing" {
   with_server(() => {
-    set_up()
+    set_up_for_windows()
     client = keyed("w1")
     saved = save_window(the_swap(), client)
     expect undo_window(saved.int_at("id")).status() == 200
@@ -135,7 +137,7 @@ test "a retry of a window that has been undone saves nothing" {
 
 test "of two undos and a transfer at once, the transfer is never lost" {
   with_server(() => {
-    set_up()
+    set_up_for_windows()
     id = save_window(the_swap()).int_at("id")
     clients = [lead(), helpers.add_editor("ann")]
     head_start = each(0ms, 1ms, 3ms, 10ms, 100ms)
@@ -156,7 +158,7 @@ test "of two undos and a transfer at once, the transfer is never lost" {
 test "whatever fails, a window is undone whole or not at all" {
   set_time_limit(5m)
   with_server(() => {
-    set_up()
+    set_up_for_windows()
     id = save_window(five_moves()).int_at("id")
     before = contents_of(2028)
     faults: List<sim.FaultKind> = each([:crash], copy sim.FaultKind.all)
@@ -173,7 +175,7 @@ test "whatever fails, a window is undone whole or not at all" {
 
 test "after a release, a retry of a saved window or undo is told that it's done" {
   with_server(() => {
-    set_up()
+    set_up_for_windows()
     saving = keyed("w1")
     undoing = keyed("u1")
     path = "/editions/2028/windows/{save_window(the_swap(), saving).int_at("id")}"

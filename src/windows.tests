@@ -7,10 +7,12 @@ import ./helpers {
   add_editor, contents_of, discard_edition, is_refused, keyed, lead, lineup_of, sheet,
   start_edition, with_server,
 }
-import ./window_league {
-  ask, five_moves, gus, has_no_changes, ivo, jon, kit, leo, maxi, ned, norland, preview_window,
-  profile, rovers, set_up, teams_in, the_swap, united, window_of, Listed, save_window, windows_of,
+import ./named_league {
+  five_moves, gus, has_no_changes, ivo, jon, kit, leo, maxi, ned, norland, profile, rovers,
+  set_up_for_windows, the_swap, united,
 }
+import ./reports { teams_in }
+import ./window_requests { Listed, ask, preview_window, save_window, window_of, windows_of }
 
 with scenarios, Keys, keys.KeyChecks = helpers.fake_keys()
 
@@ -87,7 +89,7 @@ fn expect_swapped(reply: Reply) {
 
 test "two strikers swap clubs, and take each other's slots and duties, in either order" {
   with_server(() => {
-    set_up()
+    set_up_for_windows()
     reply = save_window(the_swap(), add_editor("ann"))
     expect reply.status() == 201
     expect_swapped(reply)
@@ -107,7 +109,7 @@ test "two strikers swap clubs, and take each other's slots and duties, in either
 
 test "a preview changes no row and shows what's then saved, once, under the same key" {
   with_server(() => {
-    set_up()
+    set_up_for_windows()
     rows = test_db.read_rows()
     reply = preview_window(five_moves(), keyed("w1"))
     expect reply.status() == 200
@@ -129,7 +131,7 @@ test "a preview changes no row and shows what's then saved, once, under the same
 
 test "every bad move is listed, with its first fault" {
   with_server(() => {
-    set_up()
+    set_up_for_windows()
     expect lead().put("/editions/2028/players/{ned}/retirement", "").status() == 200
     asks = [
       ask("transfer", kit, united),
@@ -155,7 +157,7 @@ test "every bad move is listed, with its first fault" {
 
 test "a window of any other form gets 400" {
   with_server(() => {
-    set_up()
+    set_up_for_windows()
     for body in [
       window_of([]),
       window_of(List.filled(10_001, ask("transfer", kit, united))),
@@ -181,7 +183,7 @@ test "a window of any other form gets 400" {
 test "full squads can swap players, but not gain one" {
   set_time_limit(5m)
   with_server(() => {
-    set_up()
+    set_up_for_windows()
     keepers = List.filled_by(196 + 198, _ => helpers.add_player(2028, 1, [:goalkeeper]))
     filling = List.filled_by(keepers.size, at => {
       ask("transfer", keepers[at], if at < 196 { rovers } else { united })
@@ -200,7 +202,7 @@ test "full squads can swap players, but not gain one" {
 
 test "windows that are sent at once take turns, and twins are saved once" {
   with_server(() => {
-    set_up()
+    set_up_for_windows()
     clients = [keyed("w1"), keyed("w1"), add_editor("ann")]
     back = [ask("transfer", ivo, rovers), ask("transfer", leo, united)]
     replies =
@@ -216,7 +218,7 @@ test "windows that are sent at once take turns, and twins are saved once" {
 test "whatever fails, a window is saved whole or not at all, and its retry saves it once" {
   set_time_limit(5m)
   with_server(() => {
-    set_up()
+    set_up_for_windows()
     faults: List<sim.FaultKind> = each([:crash], copy sim.FaultKind.all)
     reply = simulate(only: faults, () => save_window(five_moves(), keyed("w1")))
     (after, listed) = (contents_of(2028), windows_of(2028))
