@@ -46,6 +46,8 @@ pub fn add_account(name: Str, role: Role) -> TestClient {
 
 // ## Requests
 
+pub fn remove_account(id: Int) { expect lead().delete("/accounts/{id}").status() == 204 }
+
 pub fn start_edition(year: Int) -> Reply {
   lead().post("/editions", json.object().int("year", year).finish())
 }

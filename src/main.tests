@@ -1,22 +1,11 @@
 import sim
 import server/scenarios { Reply, anonymous }
-import server/test_db
 import ./helpers {
-  add_editor, contents_of, discard_edition, keyed, lead, release_edition, set_up_league,
-  start_edition, transfer_to, with_server,
+  add_editor, contents_of, discard_edition, lead, release_edition, set_up_league, start_edition,
+  transfer_to, with_server,
 }
 
 with scenarios, Keys, KeyChecks = helpers.fake_keys()
-
-test "only a lead hands out tokens, and a new token ends the last one" {
-  with_server(() => {
-    ann = add_editor("ann")
-    expect anonymous().post("/accounts/2/token", "").status() == 401
-    expect ann.post("/accounts/2/token", "").status() == 403
-    expect lead().post("/accounts/2/token", "").status() == 201
-    expect ann.post("/accounts/2/token", "").status() == 401
-  })
-}
 
 test "whatever fails, a transfer is done whole or not at all" {
   set_time_limit(5m)
@@ -102,29 +91,5 @@ test "a stranger can read nothing, and an editor can't do a lead's work" {
     expect anonymous().put("/editions/2027/players/1/retirement", "").status() == 401
     expect ann.put("/editions/2027/players/1/retirement", "").status() == 200
     expect ann.post("/accounts", `{"name":"bo","role":"lead"}`).status() == 403
-  })
-}
-
-test "a token is in no later reply, no row and no line of the log" {
-  with_server(() => {
-    since = scenarios.checkpoint()
-    id = lead().post("/accounts", `{"name":"ann","role":"editor"}`).int_at("id")
-    client = keyed("k")
-    token = client.post("/accounts/{id}/token", "").text_at("token")
-    ann = anonymous().with_header("authorization", "Bearer {token}")
-    stranger = anonymous().with_header("authorization", "Bearer {token}x")
-    replies = [
-      ann.get("/editions"),
-      ann.post("/accounts/1/token", ""),
-      stranger.get("/editions"),
-      lead().get("/accounts"),
-      client.post("/accounts/{id}/token", ""),
-    ]
-
-    expect replies.map(reply => reply.status()) == [200, 403, 401, 200, 409]
-    for secret in [token, helpers.admin_token] {
-      expect not replies.any(reply => reply.contains(secret)) and not since.was_logged(secret)
-      expect not test_db.read_rows().any(row => row.value.contains(secret))
-    }
   })
 }

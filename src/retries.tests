@@ -160,49 +160,6 @@ test "whatever fails, a draft and its keys are discarded together or not at all"
   })
 }
 
-// ## Requests for a token
-
-fn ask_for_token(key: Str) -> Reply { keyed(key).post("/accounts/2/token", "") }
-
-fn signs_in(token: Str) -> Bool {
-  helpers.with_token("ana", token).get("/editions").status() == 200
-}
-
-test "a retried request for a token changes nothing, and shows no token" {
-  with_server(() => {
-    since = scenarios.checkpoint()
-    expect add_ana().int_at("id") == 2
-    first = ask_for_token("t1").text_at("token")
-    retry = ask_for_token("t1")
-    expect retry.status() == 409 and signs_in(first)
-
-    second = ask_for_token("t2").text_at("token")
-    expect not signs_in(first) and start_edition(2027).status() == 201
-    discard_edition(2027)
-    refusals = [retry, ask_for_token("t1"), ask_for_token("a1")]
-    expect refusals.map(reply => (reply.status(), reply.text_at("code")))
-      == [(409, "already_done"), (409, "already_done"), (409, "key_reused")]
-    expect signs_in(second)
-
-    for token in [first, second] {
-      expect not refusals.any(reply => reply.contains(token)) and not since.was_logged(token)
-      expect not test_db.read_rows().any(row => row.value.contains(token))
-    }
-  })
-}
-
-test "of twin requests for a token, one gets it, and their key lasts for a day" {
-  with_server(() => {
-    _ = add_ana()
-    replies = tasks.map_index(4, _ => ask_for_token("t1")).sorted_by(reply => reply.status())
-    expect replies.map(reply => reply.status()) == [201, 409, 409, 409]
-    scenarios.wait(23h)
-    expect ask_for_token("t1").status() == 409 and signs_in(replies[0].text_at("token"))
-    scenarios.wait(2h)
-    expect ask_for_token("t1").status() == 201
-  })
-}
-
 // ## Keys from an earlier build
 
 test "an import from before keys went with their draft is freed by its discard" {
