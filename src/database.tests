@@ -1,23 +1,15 @@
 // The database keeps the rules by itself, so these send it writes that no route would.
 import keys
 import sql
-import server/db
 import server/scenarios
 import server/test_db
 import ./helpers {
-  add_player, contents_of, execute, lead, release_edition, set_up_league, start_edition,
-  with_server, with_token,
+  add_player, contents_of, lead, refusal_of, release_edition, set_up_league, start_edition,
+  with_server,
 }
-import ./main
 import ./window_requests { ask, window_of }
 
 with scenarios, Keys, keys.KeyChecks = helpers.fake_keys()
-
-// Returns why the database refused the statement, or none if it accepted it.
-fn refusal_of(statement: Sql) -> Text? {
-  execute(statement) catch e { return e.operator_message() }
-  none
-}
 
 // Rovers are team 1 and City team 2. Players 1 and 2 start as strikers, and 3 is the reserve.
 test "a lineup that breaks a rule can't be saved" {
@@ -58,72 +50,6 @@ test "a lineup with no goalkeeper, or with two, can't be saved" {
     expect why is some(reason) and reason.contains("lineup_is_full_with_one_goalkeeper")
     expect refusal_of("update slot set player_id = 3 where team_id = 1 and number = {number}")
       is none
-  })
-}
-
-test "a database from before the goalkeeper's rule gets it, and keeps its released edition" {
-  inserts: [Sql] = [
-    """
-      do $$ begin
-        insert into edition (year, next_player_id) values (2027, 11);
-        insert into team values (2027, 1, 'Rovers', 'club');
-        insert into player select 2027, id, 'Ivo', array['goalkeeper', 'striker'], 50, false
-          from generate_series(0, 10) id;
-        insert into member select 2027, 1, 'club', id from player;
-        insert into formation values (2027, 1, 'Home', 1, 1, 1, 1);
-        insert into slot select 2027, 1, 'Home', id, positions[least(id + 1, 2)], id from player;
-      end $$
-      """,
-    "update edition set released_at = now()",
-  ]
-
-  // The server runs the later steps when it starts.
-  test_db.run(main.main, Migrations.steps[..29], inserts: inserts, () => {
-    expect start_edition(2028).status() == 201 and contents_of(2028) == contents_of(2027)
-    why = refusal_of("update slot set position = 'striker' where year = 2028") else "accepted"
-    expect why.contains("lineup_is_full_with_one_goalkeeper")
-  })
-}
-
-test "the admin's account can't store a token, and loses one that it had before that rule" {
-  inserts: [Sql] = [
-    "update account set token_hash = sha256('a spare token for the admin')",
-    "insert into account (name, role, token_hash) values ('bo', 'lead', sha256('a token for Bo'))",
-  ]
-
-  test_db.run(main.main, Migrations.steps[..31], inserts: inserts, () => {
-    expect with_token("spare", "a spare token for the admin").get("/editions").status() == 401
-    expect with_token("bo", "a token for Bo").get("/editions").status() == 200
-    expect lead().get("/editions").status() == 200
-    expect refusal_of("update account set token_hash = sha256('another') where id = 1") is some(why)
-      and why.contains("admin_has_no_stored_token")
-  })
-}
-
-test "a token from before their sources were kept counts as the admin's" {
-  inserts: [Sql] = [
-    "insert into account (name, role, token_hash) values ('ana', 'lead', sha256('a token for Ana'))",
-    "insert into account (name, role, token_hash) values ('bo', 'lead', sha256('a token for Bo'))",
-    "insert into account (name, role) values ('cy', 'editor')",
-  ]
-
-  test_db.run(main.main, Migrations.steps[..38], inserts: inserts, () => {
-    token = with_token("ana", "a token for Ana").post("/accounts/4/token", "").text_at("token")
-    expect lead().delete("/accounts/2").status() == 204
-    expect with_token("bo", "a token for Bo").get("/editions").status() == 200
-    expect with_token("cy", token).get("/editions").status() == 401
-  })
-}
-
-test "a draft from before ids outlasted a discard doesn't give its ids back" {
-  inserts: [Sql] = [
-    "insert into edition (year, next_player_id, released_at) values (2027, 5, now())",
-    "insert into edition (year, previous_year, next_player_id) values (2028, 2027, 9)",
-  ]
-
-  test_db.run(main.main, Migrations.steps[..38], inserts: inserts, () => {
-    expect lead().delete("/editions/2028").status() == 204 and start_edition(2028).status() == 201
-    expect add_player(2028, 50, [:striker]) == 9
   })
 }
 

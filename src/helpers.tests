@@ -155,6 +155,12 @@ pub fn execute(statement: Sql) {
   with db.Db = test_db.of_scene() { db.transaction(tx => tx.execute(db.unchecked(statement))) }
 }
 
+// Returns why the database refused the statement, or none if it accepted it.
+pub fn refusal_of(statement: Sql) -> Text? {
+  execute(statement) catch e { return e.operator_message() }
+  none
+}
+
 // Runs `work` in a transaction that holds the draft, as an edit does. A closure takes its providers
 // from where it's written, so the caller needs `with db.Db = test_db.of_scene()`.
 pub fn in_draft(year: Int, work: fn(edit Tx, Draft) fails error.Error) {

@@ -5,40 +5,13 @@ import tasks
 import server/scenarios { Reply, TestClient }
 import server/test_db
 import ./helpers {
-  add_editor, contents_of, discard_edition, execute, keyed, lead, listed, path_for, release_edition,
+  add_editor, contents_of, discard_edition, keyed, lead, listed, path_for, release_edition,
   served_writes, set_up_league, start_edition, with_server,
 }
+import ./keyed_import { add_ana, expect_imported, run_import, sign, striker }
 import ./samples
-import ./database
 
 with scenarios, Keys, keys.KeyChecks = helpers.fake_keys()
-
-fn striker(name: Str) -> Text {
-  json.object().put("name", name).put("positions", ["striker"]).int("rating", 84).finish()
-}
-
-fn sign(client: TestClient, name: Str) -> Reply {
-  client.post("/editions/2027/players", striker(name))
-}
-
-// Returns the replies' bodies.
-fn run_import() -> List<Text> {
-  started = keyed("s1").post("/editions", `{"year":2027}`)
-  club = keyed("t1").post("/editions/2027/teams", `{"name":"Harbour Rovers","kind":"club"}`)
-  ivo = sign(keyed("p1"), "Ivo Brandt")
-  to_club = json.object().int("team_id", club.int_at("id")).finish()
-  moved = keyed("m1").put("/editions/2027/players/{ivo.int_at("id")}/club", to_club)
-  replies = [started, club, ivo, moved]
-  expect replies.map(reply => reply.status()) == [201, 201, 201, 200]
-  replies.map(reply => reply.body)
-}
-
-fn expect_imported(year: Int) {
-  expect listed<Text>("/editions/{year}/teams", "name") == ["Harbour Rovers"]
-  expect listed<Text>("/editions/{year}/players", "name") == ["Ivo Brandt"]
-  club = lead().get("/editions/{year}/teams").int_at("items.0.id")
-  expect lead().get("/editions/{year}/players").int_at("items.0.club_id") == club
-}
 
 test "an import into a restarted draft is saved, and only once" {
   with_server(() => {
@@ -73,10 +46,6 @@ test "a discard frees another account's keys, even for a different request" {
     expect start_edition(2027).status() == 201 and sign(ann, "Teo Marsh").status() == 201
     expect listed<Text>("/editions/2027/players", "name") == ["Teo Marsh"]
   })
-}
-
-fn add_ana() -> Reply {
-  keyed("a1").post("/accounts", `{"name":"Ana","role":"editor"}`)
 }
 
 test "a discard's own key is remembered, and so is an account's" {
@@ -156,30 +125,6 @@ test "whatever fails, a draft and its keys are discarded together or not at all"
     _ = run_import()
     _ = simulate(() => lead().delete("/editions/2027"))
     _ = run_import()
-    expect_imported(2027)
-  })
-}
-
-// ## Keys from an earlier build
-
-test "an import from before keys went with their draft is freed by its discard" {
-  with_server(() => {
-    execute("alter table acted_once disable trigger tie_key_to_draft")
-    expect add_ana().int_at("id") == 2 and start_edition(2027).status() == 201
-    expect keyed("d1").delete("/editions/2027").status() == 204
-    replies = run_import()
-    was_discarded = each(false, true)
-    if was_discarded { discard_edition(2027) }
-
-    execute("alter table acted_once enable trigger tie_key_to_draft")
-    execute(database.Migrations.steps[33].statement())  // earlier_keys_go_with_the_draft
-    if not was_discarded {
-      expect run_import() == replies
-      discard_edition(2027)
-    }
-
-    _ = run_import()
-    expect keyed("d1").delete("/editions/2027").status() == 204 and add_ana().int_at("id") == 2
     expect_imported(2027)
   })
 }
