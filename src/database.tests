@@ -16,7 +16,7 @@ test "a lineup that breaks a rule can't be saved" {
   with_server(() => {
     _ = set_up_league()
     cases: List<(Sql, Str)> = [
-      ("delete from slot where team_id = 1 and number = 10", "lineup_is_full"),
+      ("delete from slot where team_id = 1 and number = 10", "lineup_is_full_with_one_goalkeeper"),
       ("update slot set number = 11 where team_id = 1 and number = 10", "slot_number_check"),
       ("update slot set player_id = 1 where team_id = 1 and number = 10", "picked_once"),
       ("update slot set player_id = 3 where team_id = 2 and number = 10", "picked_from_squad"),
@@ -30,7 +30,9 @@ test "a lineup that breaks a rule can't be saved" {
 
     for (statement, rule) in cases {
       why = refusal_of(statement) else "accepted"
-      expect why.contains(rule)
+
+      // One rule's name can begin with another's, so this looks for a whole word.
+      expect why.trim_suffix(")").words().has(rule)
     }
   })
 }
