@@ -118,7 +118,7 @@ pub fn contents_of(year: Int) -> List<Text> {
   sheets + [lead().get("/editions/{year}/players").body]
 }
 
-// ## A league
+// ## Leagues
 
 pub data League { rovers: Int, city: Int, nation: Int, star: Int, partner: Int, reserve: Int }
 
@@ -145,6 +145,24 @@ pub fn set_up_league() -> League {
   }
 
   expect save_formation(2027, league.rovers, "Away", open_plan()).status() == 200
+  league
+}
+
+pub data BareLeague { nation: Int, rovers: Int, united: Int, striker: Int }
+
+// A draft for 2027 with no formations. Its one player is at United, and in the national side. The
+// teams' ids are 1 to 3 in this order, and his is 1.
+pub fn set_up_bare_league() -> BareLeague {
+  _ = start_edition(2027)
+  league = BareLeague {
+    nation: add_team(2027, "Norland", :national),
+    rovers: add_team(2027, "Rovers", :club),
+    united: add_team(2027, "United", :club),
+    striker: add_player(2027, 70, [:striker]),
+  }
+
+  expect transfer_to(2027, league.striker, league.united).status() == 200
+  expect select(2027, league.striker, league.nation).status() == 200
   league
 }
 

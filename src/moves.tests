@@ -2,9 +2,11 @@ import keys
 import tasks
 import server/scenarios
 import ./helpers {
-  add_player, add_team, lead, lineup_of, save_formation, select, set_up_league, sheet, transfer_to,
-  with_server,
+  add_player, add_team, is_refused, lead, lineup_of, save_formation, select, set_up_bare_league,
+  set_up_league, sheet, transfer_to, with_server,
 }
+import ./reports { teams_in }
+import ./window_requests { ask, window_of }
 
 with scenarios, Keys, keys.KeyChecks = helpers.fake_keys()
 
@@ -116,5 +118,40 @@ test "a player who is retired and transferred at once ends up in no squad" {
     expect retirement == 200 and (transferred == 200 or transferred == 409)
     expect lead().get(path).json_at("club_id") == "null"
     expect not lineup_of(2027, league.city, "Home").has(league.star)
+  })
+}
+
+test "a move lists the old team first and a retirement the club, but a window goes by id" {
+  with_server(() => {
+    league = set_up_bare_league()
+    preview = "/editions/2027/windows/preview"
+    replies = [
+      lead().post(preview, window_of([ask("transfer", league.striker, league.rovers)])),
+      transfer_to(2027, league.striker, league.rovers),
+      lead().post(preview, window_of([ask("retire", league.striker)])),
+      lead().put("/editions/2027/players/{league.striker}/retirement", ""),
+    ]
+
+    expect replies.map(reply => teams_in(reply).map(change => change.id))
+      == [[2, 3], [3, 2], [1, 2], [2, 1]]
+  })
+}
+
+test "a retired player's bad team is refused before his retirement is, and he returns with none" {
+  with_server(() => {
+    league = set_up_bare_league()
+    path = "/editions/2027/players/{league.striker}"
+    expect lead().put("{path}/retirement", "").status() == 200
+    for id in [league.nation, 99] {
+      expect is_refused(transfer_to(2027, league.striker, id), 422, "no_such_team")
+    }
+
+    expect is_refused(transfer_to(2027, league.striker, league.rovers), 409, "retired")
+    left = lead().delete("{path}/club")
+    expect left.status() == 200 and left.body == `{"teams":[]}`
+
+    for _ in 0..2 { expect lead().delete("{path}/retirement").status() == 204 }
+    profile = lead().get(path).body
+    expect profile.ends_with(`"is_retired":false,"club_id":null,"national_side_id":null}`)
   })
 }

@@ -1,8 +1,8 @@
 import keys
 import server/scenarios { anonymous }
 import ./helpers {
-  add_editor, add_player, keyed, lead, lineup_of, release_edition, set_up_league, start_edition,
-  with_server,
+  add_editor, add_player, keyed, lead, lineup_of, listed, release_edition, set_up_league,
+  start_edition, with_server,
 }
 
 with scenarios, Keys, keys.KeyChecks = helpers.fake_keys()
@@ -22,6 +22,26 @@ test "an editor adds players, and finds them by id, name and position" {
     expect ann.get("/editions/2027/players/3").status() == 404
     expect ann.get("/editions/2028/players").status() == 404
     expect anonymous().get("/editions/2027/players").status() == 401
+  })
+}
+
+test "a search ignores case, takes _ and % as they are, and can have a name and a position" {
+  with_server(() => {
+    _ = start_edition(2027)
+    for body in [
+      `{"name":"Ivo Brandt","positions":["striker"],"rating":70}`,
+      `{"name":"Ivo_Brandt","positions":["goalkeeper"],"rating":70}`,
+      `{"name":"100% Teo","positions":["striker"],"rating":70}`,
+    ] {
+      expect lead().post("/editions/2027/players", body).status() == 201
+    }
+
+    path = "/editions/2027/players"
+    expect listed<Int>("{path}?name=IVO", "id") == [1, 2]
+    expect listed<Int>("{path}?name=o_b", "id") == [2]
+    expect listed<Int>("{path}?name=%25", "id") == [3]
+    expect listed<Int>("{path}?name=ivo&position=goalkeeper", "id") == [2]
+    expect lead().get("{path}?position=sweeper").status() == 400
   })
 }
 

@@ -16,6 +16,10 @@ const bo = 3
 const cy = 4
 const di = 5
 
+fn add_lead() -> Int {
+  lead().post("/accounts", `{"name":"Ana","role":"lead"}`).int_at("id")
+}
+
 fn give_token(giver: TestClient, id: Int) -> TestClient {
   with_token("account {id}", giver.post("/accounts/{id}/token", "").text_at("token"))
 }
@@ -99,6 +103,16 @@ test "a lead can't outlast a removal by replacing their own token" {
     new_bo = give_token(set_up_staff().bo, bo)
     remove_account(ana)
     expect statuses([new_bo]) == [401]
+  })
+}
+
+test "a lead who removes their token's source loses that token" {
+  with_server(() => {
+    expect [add_lead(), add_lead()] == [ana, bo]
+    as_bo = give_token(give_token(lead(), ana), bo)
+    expect as_bo.delete("/accounts/{ana}").status() == 204 and statuses([as_bo]) == [401]
+    expect listed<Int>("/accounts", "id") == [1, bo]
+    expect listed<Bool>("/accounts", "has_token") == [true, false]
   })
 }
 
@@ -313,10 +327,6 @@ data Token { client: TestClient, account: Int, given_with: Int?, works: Bool = t
 fn came_from(tokens: [Token], at: Int, account: Int) -> Bool {
   tokens[at].account == account
     or (tokens[at].given_with is some(earlier) and came_from(tokens, earlier, account))
-}
-
-fn add_lead() -> Int {
-  lead().post("/accounts", `{"name":"Ana","role":"lead"}`).int_at("id")
 }
 
 fn play(steps: [Step]) {

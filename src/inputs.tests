@@ -1,11 +1,41 @@
-// No write goes ahead with a body that it doesn't understand.
 import keys
 import server/scenarios { BodyType, anonymous }
 import server/test_db
-import ./helpers { add_editor, lead, path_for, served_writes, set_up_league, with_server }
+import ./helpers {
+  add_editor, is_refused, keyed, lead, path_for, release_edition, served_writes, set_up_bare_league,
+  set_up_league, start_edition, with_server,
+}
+import ./keyed_import { sign }
 import ./window_requests { ask, window_of }
 
 with scenarios, Keys, keys.KeyChecks = helpers.fake_keys()
+
+// ## Names
+
+test "a name has 1 to 100 characters, and only an account's may be blank" {
+  with_server(() => {
+    _ = start_edition(2027)
+    for (name, statuses) in [
+      (" ", [201, 400, 400]),
+      ("", [400, 400, 400]),
+      ("é".repeat(100), [201, 201, 201]),
+      ("é".repeat(101), [400, 400, 400]),
+    ] {
+      account = json.object().put("name", name).put("role", "editor").finish()
+      club = json.object().put("name", name).put("kind", "club").finish()
+      replies = [
+        lead().post("/accounts", account),
+        lead().post("/editions/2027/teams", club),
+        sign(lead(), name),
+      ]
+
+      expect replies.map(reply => reply.status()) == statuses
+    }
+  })
+}
+
+// ## Bodies
+// No write goes ahead with a body that it doesn't understand.
 
 test "a write that takes no body refuses one, after any 401 or 403" {
   with_server(() => {
@@ -29,6 +59,20 @@ test "a write that takes no body refuses one, after any 401 or 403" {
 
     expect lead().put("{ivo}/retirement", `{}`).status() == 200
     expect lead().delete("{ivo}/retirement").status() == 204
+  })
+}
+
+test "a bad body is refused after an edit's edition is looked at, and before its key is" {
+  with_server(() => {
+    league = set_up_bare_league()
+    (path, dry_run) = ("/editions/2027/players/{league.striker}/retirement", `{"dry_run": true}`)
+    expect keyed("r1").put(path, dry_run).status() == 400
+    expect keyed("r1").put(path, "").status() == 200
+    expect keyed("r1").put(path, dry_run).status() == 400
+    expect is_refused(keyed("r1").put(path, `{}`), 409, "key_reused")
+
+    expect release_edition(2027).status() == 200
+    expect is_refused(lead().call("DELETE", path, dry_run), 409, "released")
   })
 }
 
