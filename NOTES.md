@@ -49,7 +49,7 @@ None.
 - A new team has no formation. Real players are never deleted: a retired one stays in later editions, marked as retired, and a disbanded team's stay without that team.
 - Players and teams keep their ids from year to year.
 - An `Idempotency-Key` belongs to the account that sent it, and is remembered for a day. Until then a retry gets the first reply, unless that had a token or was too large to keep, and a different request under that key gets 409, whatever its route. An edit's edition is looked at first: if that refuses it, a retry of one that's saved gets 409 `already_done`, and any other gets the refusal.
-- A body where none is taken gets its 400 when any other bad body would: after an edit's edition and a request's key have been looked at. So an edit of a released edition still gets 409. Whitespace alone is a body, and the content type doesn't matter.
+- A bad body, including one where none is taken, gets its 400 after an edit's edition has been looked at, and before the request's key is. So an edit of a released edition still gets 409, but a bad body under a used key gets 400. Whitespace alone is a body, and the content type doesn't matter.
 - A discard frees the keys of the request that started the draft and of every edit to it, whoever sent them. Its own key stays, and so do those used for accounts and their tokens.
 - A key that was used in a released edition isn't freed, so in the next it's refused with 409 until its day is over.
 - There's one draft at a time, so "last year" never shifts under a report. Its year is later than the last edition's, though not always the next.
