@@ -1,0 +1,84 @@
+// What a signed-in caller may do. A handler asks for one of these rights by its first parameter.
+part of access
+
+// The right to make a change as a release lead, who also manages the accounts.
+pub check Lead { staff: Staff<Login> }
+
+pub Lead is verbs.Caller<Login> {
+  checks = ["token"]
+  fn admit(take by: Staff<Login>, _given: (), edit tx: Tx) -> Lead {
+    hold_token(edit tx, http.caller_of_staff(by))
+    Lead { staff: by }
+  }
+}
+
+// The right to hand out a token or remove an account. These requests take turns, by locking the
+// admin's row, or a removal could miss a token that was being handed out. They wait for that before
+// they hold their own account, which the one whose turn it is may need.
+pub check TokenKeeper { pub lead: Lead, pub account_id: Int }
+
+pub TokenKeeper is verbs.Caller<Login> {
+  checks = ["token", "turn"]
+  fn admit(take by: Staff<Login>, _given: (), edit tx: Tx) -> TokenKeeper {
+    if not is_read_only(edit tx) {
+      all = Accounts.whole().for_staff(by)
+      _ = row.required(tx.one<Int>("select id from {all} where id = {admin_id} for no key update"))
+    }
+
+    caller = http.caller_of_staff(by)
+    hold_token(edit tx, caller)
+    TokenKeeper { account_id: caller.id.account_id, lead: Lead { staff: by } }
+  }
+}
+
+// The right to change an edition. It was found to be a draft, and is locked until the transaction
+// ends. So its edits and its release take turns, across all copies of the server.
+pub check Draft { pub year: Int }
+
+data InEdition { year: Int }
+
+// A handler that takes a Draft is open to anyone who's signed in, for the edition in its path.
+pub Draft is verbs.Caller<Login> {
+  checks = ["token", "draft"]
+  fn admit(take by: SignedIn<Login>, given: InEdition, edit tx: Tx) -> Draft {
+    hold_token(edit tx, by)
+    lock_draft(edit tx, given.year)
+  }
+}
+
+// The edition in the path exists, and anyone who's signed in may read it.
+pub check Viewed { pub year: Int, pub previous_year: Int? }
+
+pub Viewed is verbs.Caller<Login> {
+  checks = ["edition"]
+  fn admit(take _by: SignedIn<Login>, given: InEdition, edit tx: Tx) -> Viewed {
+    edition = error.found(tx.find<EditionState>(editions(), given.year))
+    Viewed { year: edition.year, previous_year: edition.previous_year }
+  }
+}
+
+// Before it reads a large body, the library admits the caller an extra time, in a read-only
+// transaction. Nothing can be locked or saved there, and a refusal would come before the library
+// had looked for a retry. So the checks below wait for the request's own transaction.
+fn is_read_only(edit tx: Tx) -> Bool {
+  row.required(tx.one<Bool>("select current_setting('transaction_read_only')::boolean"))
+}
+
+// A token can be replaced, or its account removed, after it has signed a request in. So each write
+// checks it again, and locks its account until the commit. Shared locks could overlap forever, and
+// keep a new token or a removal waiting.
+pub fn hold_token(edit tx: Tx, caller: SignedIn<Login>) {
+  hash = caller.id.token_hash else return
+  if is_read_only(edit tx) { return }
+  held = tx.one<Int>("""
+    select id from {Accounts.writable(caller.owner())} where token_hash = {hash} for no key update
+    """)
+
+  if held is none {
+    fail error.new(
+      401,
+      "This token has been replaced, or its account removed.",
+      code: "token_replaced",
+    )
+  }
+}
