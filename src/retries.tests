@@ -5,8 +5,8 @@ import tasks
 import server/scenarios { Reply, TestClient }
 import server/test_db
 import ./helpers {
-  add_editor, contents_of, discard_edition, keyed, lead, listed, path_for, release_edition,
-  served_writes, set_up_league, start_edition, with_server,
+  add_editor, contents_of, discard_edition, is_refused, keyed, lead, listed, path_for,
+  release_edition, served_writes, set_up_league, start_edition, with_server,
 }
 import ./keyed_import { add_ana, expect_imported, run_import, sign, striker }
 import ./samples
@@ -97,10 +97,10 @@ test "whichever draft an edit and its twin reach during a restart, the new one h
     editors = [keyed("p1", add_editor("ann")), keyed("p1")]
     _ = start_edition(2027)
     head_start = each(0ms, 1ms, 3ms, 10ms)
-    (statuses, _) = tasks.all(
+    (replies, _) = tasks.all(
       () => tasks.map_index(8, i => {
         scenarios.wait(2ms * (i / 4))
-        sign(editors[i % 2], "From {i % 2}").status()
+        sign(editors[i % 2], "From {i % 2}")
       }),
       () => {
         scenarios.wait(head_start)
@@ -109,7 +109,13 @@ test "whichever draft an edit and its twin reach during a restart, the new one h
       },
     )
 
-    expect statuses.all(status => status is 201 | 404)
+    // One that finds no draft is told that it's done, if by then its twin is saved in the new one.
+    saved = listed<Text>("/editions/2027/players", "name")
+    for i, reply in replies {
+      expect reply.status() is 201 | 404
+        or (is_refused(reply, 409, "already_done") and saved.has("From {i % 2}"))
+    }
+
     for i, editor in editors {
       id = sign(editor, "From {i}").int_at("id")
       expect lead().get("/editions/2027/players/{id}").text_at("name") == "From {i}"
