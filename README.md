@@ -102,7 +102,7 @@ The proofs are about the server's own code, and can't see what a SQL statement d
 
 **Proved, of who may change what.**
 - Outside a window, joining or leaving a club saves only clubs, and joining or leaving a national side saves only national sides. Looking up a team's kind is only tested.
-- Saving a team writes only through that team's and year's part of each table, apart from the counter of player ids. The SQL that picks those parts, in src/access.stet, is only tested.
+- Saving a team writes only through that team's and year's part of each table, apart from the counter of player ids. The SQL that picks those parts, in src/access/rows.stet, is only tested.
 - Every route but `GET /healthz` needs a sign-in. Those that manage accounts, or start, release or discard an edition, need a lead's role. Finding a token's account and role, and that an editor's role doesn't pass for a lead's, are only tested.
 - A route saves nothing until the same transaction has checked its token again. It's only tested that this check refuses a token that has ended, and keeps a good one from ending until the commit.
 - Starting an edition locks the new draft, as an edit does. That this ties the request's key to the draft is only tested.

@@ -187,7 +187,7 @@ pub Migrations is db.Schema {
         """,
     ),
     // acted_once is the library's table of idempotency keys. It stores a reply after the handler
-    // has run, and the key then goes with the draft that `access.lock_draft` named. A discard's own
+    // has run, and the key then goes with the draft that `access.tie_key` named. A discard's own
     // draft is gone by then, so that key stays.
     db.step(
       "keys_go_with_their_draft",

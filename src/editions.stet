@@ -44,8 +44,8 @@ data NewEdition is Json { year: Year }
 
 // If two leads start one at once, the table's unique indexes refuse the second with 409.
 fn start(lead: Lead, edit tx: Tx, new: NewEdition) -> Created<Edition> {
-  // Even a draft with nothing to copy is locked, since that ties this request's key to it.
-  claim if succeeds { access.lock_draft returned _ }
+  // Even a draft with nothing to copy has this request's key tied to it.
+  claim if succeeds { access.lock_draft_and_tie_key returned _ }
 
   editions = access.editions_for(lead)
   latest = tx.one<Edition>("select * from {editions} order by year desc limit 1")
@@ -63,7 +63,7 @@ fn start(lead: Lead, edit tx: Tx, new: NewEdition) -> Created<Edition> {
     insert into {editions} (year, previous_year) values ({new.year}, {latest?.year}) returning *
     """))
 
-  draft = access.lock_draft(edit tx, new.year)
+  draft = access.lock_draft_and_tie_key(edit tx, new.year)
   if latest is some(previous) { roster.copy_from(edit tx, draft, previous.year) }
   Created(started)
 }
@@ -71,7 +71,7 @@ fn start(lead: Lead, edit tx: Tx, new: NewEdition) -> Created<Edition> {
 data ReleaseOptions is http.Query { allow_unfinished: Bool = false }
 
 fn release(lead: Lead, edit tx: Tx, year: Int, options: ReleaseOptions, _: NoBody) -> Edition {
-  draft = access.lock_draft(edit tx, year)
+  draft = access.lock_draft_and_tie_key(edit tx, year)
   if not options.allow_unfinished and unfinished.has_any(edit tx, year) {
     fail error.conflict(
       "Some teams use placeholders or have no formation. To release anyway, add ?allow_unfinished=true.",
@@ -86,6 +86,6 @@ fn release(lead: Lead, edit tx: Tx, year: Int, options: ReleaseOptions, _: NoBod
 }
 
 fn discard(lead: Lead, edit tx: Tx, year: Int, _: NoBody) {
-  draft = access.lock_draft(edit tx, year)
+  draft = access.lock_draft_and_tie_key(edit tx, year)
   tx.must_change("delete from {access.editions_for(lead)} where year = {draft.year}")
 }

@@ -183,7 +183,7 @@ pub fn refusal_of(statement: Sql) -> Text? {
 // from where it's written, so the caller needs `with db.Db = test_db.of_scene()`.
 pub fn in_draft(year: Int, work: fn(edit Tx, Draft) fails error.Error) {
   db.transaction(tx => {
-    draft = access.lock_draft(edit tx, year)
+    draft = access.lock_draft_and_tie_key(edit tx, year)
     work(edit tx, draft)
   })
 }

@@ -22,8 +22,11 @@ import ./teams
 import ./unfinished
 import ./windows
 
-// Nothing is saved unless the same transaction has checked the caller's token, and holds it.
-claim before db.Db.write inside db.change { access.hold_token returned _ }
+// Nothing is saved unless the same transaction has checked the caller's token, and holds it. The
+// check is only skipped where Postgres has said that it would refuse any write.
+claim before db.Db.write inside db.change {
+  access.hold_token returned _ or access.is_read_only returned true
+}
 
 // Only `update_team`, `save_teams` and the copy of an edition write a squad's or a lineup's rows.
 // Deleting a team or an edition also removes them, by cascade.
@@ -65,8 +68,8 @@ fn main() {
   // Check the settings first, since a migration can't be undone.
   http_config.validate(host)
 
-  // Each write to a roster first locks its edition (`access.lock_draft`). Editors then wait their
-  // turn, where serializable transactions would conflict and run again.
+  // Each write to a roster first locks its edition (src/access/drafts.stet). Editors then wait
+  // their turn, where serializable transactions would conflict and run again.
   var opened = db.open_from_settings(db.all_read_committed())
   opened.migrate<database.Migrations>()
 

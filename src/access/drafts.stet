@@ -4,8 +4,15 @@ part of access
 data EditionState { year: Int, previous_year: Int?, released_at: Moment? }
 EditionState is Row { keyed_by = ["year"] }
 
-pub fn lock_draft(edit tx: Tx, year: Int) -> Draft {
-  if is_read_only(edit tx) { return Draft { year } }
+// Refuses an edition that doesn't exist or has been released. Nothing does just one of the two
+// steps, or an edit's key could outlast its draft.
+pub fn lock_draft_and_tie_key(edit tx: Tx, year: Int) -> Draft {
+  draft = lock_draft(edit tx, year)
+  tie_key(edit tx, draft)
+  draft
+}
+
+fn lock_draft(edit tx: Tx, year: Int) -> Draft {
   edition = error.found(
     tx.one<EditionState>("select * from {Editions.rows()} where year = {year} for no key update")
   )
@@ -14,7 +21,10 @@ pub fn lock_draft(edit tx: Tx, year: Int) -> Draft {
     fail error.conflict("The {year} edition is released, and can't change.", code: "released")
   }
 
-  // The request's idempotency key now goes with this draft, so a discard frees it (database.stet).
-  _ = tx.one<Text>("select set_config('roster.draft_year', {year}::bigint::text, true)")
   Draft { year }
+}
+
+// The request's idempotency key now goes with this draft, so a discard frees it (database.stet).
+fn tie_key(edit tx: Tx, draft: Draft) {
+  _ = tx.one<Text>("select set_config('roster.draft_year', {draft.year}::bigint::text, true)")
 }

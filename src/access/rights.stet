@@ -7,32 +7,27 @@ pub check Lead { staff: Staff<Login> }
 pub Lead is verbs.Caller<Login> {
   checks = ["token"]
   fn admit(take by: Staff<Login>, _given: (), edit tx: Tx) -> Lead {
-    hold_token(edit tx, http.caller_of_staff(by))
+    admit_write(edit tx, http.caller_of_staff(by), :not_needed)
     Lead { staff: by }
   }
 }
 
-// The right to hand out a token or remove an account. These requests take turns, by locking the
-// admin's row, or a removal could miss a token that was being handed out. They wait for that before
-// they hold their own account, which the one whose turn it is may need.
+// The right to hand out a token or remove an account. These requests take turns, or a removal could
+// miss a token that was being handed out.
 pub check TokenKeeper { pub lead: Lead, pub account_id: Int }
 
 pub TokenKeeper is verbs.Caller<Login> {
   checks = ["token", "turn"]
   fn admit(take by: Staff<Login>, _given: (), edit tx: Tx) -> TokenKeeper {
-    if not is_read_only(edit tx) {
-      all = Accounts.whole().for_staff(by)
-      _ = row.required(tx.one<Int>("select id from {all} where id = {admin_id} for no key update"))
-    }
-
     caller = http.caller_of_staff(by)
-    hold_token(edit tx, caller)
+    admit_write(edit tx, caller, :at_tokens(by))
     TokenKeeper { account_id: caller.id.account_id, lead: Lead { staff: by } }
   }
 }
 
-// The right to change an edition. It was found to be a draft, and is locked until the transaction
-// ends. So its edits and its release take turns, across all copies of the server.
+// The right to change an edition. By the time that a handler has one, its edition was found to be a
+// draft, and is locked until the transaction ends. So its edits and its release take turns, across
+// all copies of the server.
 pub check Draft { pub year: Int }
 
 data InEdition { year: Int }
@@ -41,8 +36,8 @@ data InEdition { year: Int }
 pub Draft is verbs.Caller<Login> {
   checks = ["token", "draft"]
   fn admit(take by: SignedIn<Login>, given: InEdition, edit tx: Tx) -> Draft {
-    hold_token(edit tx, by)
-    lock_draft(edit tx, given.year)
+    admit_write(edit tx, by, :at_draft(given.year))
+    Draft { year: given.year }
   }
 }
 
@@ -57,19 +52,41 @@ pub Viewed is verbs.Caller<Login> {
   }
 }
 
+// ## Admitting a write
+
+// What a write waits its turn at, besides its caller's account.
+type Turn = not_needed | at_tokens(Staff<Login>) | at_draft(Int)
+
+// Every write's checks and locks, in the order that keeps them from deadlocking.
+//
 // Before it reads a large body, the library admits the caller an extra time, in a read-only
-// transaction. Nothing can be locked or saved there, and a refusal would come before the library
-// had looked for a retry. So the checks below wait for the request's own transaction.
-fn is_read_only(edit tx: Tx) -> Bool {
+// transaction, and gives that right to no handler. Nothing can be locked or saved there, and a
+// refusal would come before the library had looked for a retry. So all of this waits for the
+// request's own transaction.
+fn admit_write(edit tx: Tx, caller: SignedIn<Login>, turn: Turn) {
+  needs_a_lock = caller.id.token_hash is not none or turn is not :not_needed
+  if needs_a_lock and is_read_only(edit tx) { return }
+
+  // Whoever has the turn at tokens may need this caller's account, so that can't be held yet.
+  if turn is :at_tokens(lead) { lock_admins_row(edit tx, lead) }
+  hold_token(edit tx, caller)
+  if turn is :at_draft(year) { _ = lock_draft_and_tie_key(edit tx, year) }
+}
+
+pub fn is_read_only(edit tx: Tx) -> Bool {
   row.required(tx.one<Bool>("select current_setting('transaction_read_only')::boolean"))
+}
+
+fn lock_admins_row(edit tx: Tx, lead: Staff<Login>) {
+  all = Accounts.whole().for_staff(lead)
+  _ = row.required(tx.one<Int>("select id from {all} where id = {admin_id} for no key update"))
 }
 
 // A token can be replaced, or its account removed, after it has signed a request in. So each write
 // checks it again, and locks its account until the commit. Shared locks could overlap forever, and
-// keep a new token or a removal waiting.
+// keep a new token or a removal waiting. The admin's token is a setting, so no request can end it.
 pub fn hold_token(edit tx: Tx, caller: SignedIn<Login>) {
   hash = caller.id.token_hash else return
-  if is_read_only(edit tx) { return }
   held = tx.one<Int>("""
     select id from {Accounts.writable(caller.owner())} where token_hash = {hash} for no key update
     """)
