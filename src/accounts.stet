@@ -10,6 +10,7 @@ import server/row
 import server/verbs { Verbs }
 import ./access { Lead, Login, Role, TokenKeeper }
 import ./inputs { NoBody }
+import ./replies { Added }
 
 pub fn add_routes(edit router: http.Router<Login>) {
   claim before http.Router.adds(_, route, _) { route.entry is :staff }
@@ -37,7 +38,6 @@ fn list(lead: Staff<Login>, edit tx: Tx, paging: owned.Wanted<500>) -> Page<Acco
 type Name = Text where 1 <= it.char_count() <= 100
 
 data NewAccount is Json { name: Name, role: Role }
-data Added is Json, Row { id: Int }
 
 fn add_account(lead: Lead, edit tx: Tx, new: NewAccount) -> Created<Added> {
   Created(row.required(tx.execute_one<Added>("""

@@ -5,10 +5,9 @@ import server/db { Tx }
 import server/http
 import server/verbs { Verbs }
 import ./access { Draft, Login }
-import ./changes
 import ./formation { Duties, Duty }
-import ./moves { Repairs }
 import ./player { is_placeholder }
+import ./replies { Repairs }
 import ./roster
 import ./team { Team }
 
@@ -44,12 +43,12 @@ fn set(draft: Draft, edit tx: Tx, id: Int, named: Named) -> Repairs {
   claim before roster.update_team(_, _, changed, _) { changed == id }
   claim never uses db.Db.write except [roster.update_team]
 
-  (before, after) = roster.update_team(edit tx, draft, id, (edited, _) => {
+  revision = roster.update_team(edit tx, draft, id, (edited, _) => {
     if refusal(edited, named) is some(reason) { fail reason.as_error() }
     assign(edit edited, named)
   })
 
-  Repairs { teams: if after == before { [] } else { [changes.between(before, after)] } }
+  Repairs.of([revision])
 }
 
 fn assign(edit edited: Team, named: Named) {

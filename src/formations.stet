@@ -19,11 +19,11 @@ pub fn add_routes(edit router: http.Router<Login>) {
 const max_formations = 50
 
 fn save(draft: Draft, edit tx: Tx, id: Int, name: Name, plan: Plan) -> Formation {
-  (_, saved) = roster.update_team(edit tx, draft, id, (edited, next_id) => {
+  revision = roster.update_team(edit tx, draft, id, (edited, next_id) => {
     apply_plan(edit edited, edit next_id, name, plan)
   })
 
-  saved.formations[name]
+  revision.after.formations[name]
 }
 
 fn apply_plan(edit edited: Team, edit next_id: Int, name: Name, plan: Plan) {

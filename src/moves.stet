@@ -3,13 +3,12 @@ import error
 import json { Json }
 import server/db { Tx }
 import server/http
-import server/row_ids
 import server/verbs { Verbs }
 import ./access { Draft, Login }
-import ./changes { TeamChange }
 import ./inputs { NoBody }
 import ./player { Player }
-import ./roster
+import ./replies { Repairs }
+import ./roster { Revision }
 import ./team { Kind }
 
 pub fn add_routes(edit router: http.Router<Login>) {
@@ -26,10 +25,6 @@ pub const max_real_players = 200
 pub fn squad_full() -> error.Error {
   error.conflict("A squad can have {max_real_players} real players.", code: "squad_full")
 }
-
-// It says what a request did at the time, so a retry may see it even if its rows are gone.
-pub data Repairs is Json { teams: List<TeamChange> }
-pub Repairs is row_ids.Searchable { skip teams }
 
 data Destination is Json { team_id: Int }
 
@@ -83,10 +78,10 @@ fn come_back(draft: Draft, edit tx: Tx, id: Int, _: NoBody) {
 fn move(edit tx: Tx, draft: Draft, id: Int, kind: Kind, to: Int?) -> Repairs {
   moving = roster.real_player(edit tx, draft, id)
   from = roster.team_of(edit tx, draft, id, kind)
-  var teams = List<TeamChange>()
-  if from == to { return Repairs { teams } }
+  if from == to { return Repairs { teams: [] } }
 
-  if from is some(team_id) { teams.push(leave(edit tx, draft, team_id, id)) }
+  var revisions = List<Revision>()
+  if from is some(team_id) { revisions.push(leave(edit tx, draft, team_id, id)) }
   if to is some(team_id) {
     if roster.kind_of(edit tx, draft, team_id) != some(kind) {
       fail error.new(422, "This edition has no {kind} team {team_id}.", code: "no_such_team")
@@ -96,24 +91,19 @@ fn move(edit tx: Tx, draft: Draft, id: Int, kind: Kind, to: Int?) -> Repairs {
       fail error.conflict("Player {id} has retired.", code: "retired")
     }
 
-    teams.push(join(edit tx, draft, team_id, id, moving))
+    revisions.push(join(edit tx, draft, team_id, id, moving))
   }
 
-  Repairs { teams }
+  Repairs.of(revisions)
 }
 
-fn leave(edit tx: Tx, draft: Draft, team_id: Int, id: Int) -> TeamChange {
-  (before, after) =
-    roster.update_team(edit tx, draft, team_id, (edited, _) => { _ = edited.squad.swap_remove(id) })
-
-  changes.between(before, after)
+fn leave(edit tx: Tx, draft: Draft, team_id: Int, id: Int) -> Revision {
+  roster.update_team(edit tx, draft, team_id, (edited, _) => { _ = edited.squad.swap_remove(id) })
 }
 
-fn join(edit tx: Tx, draft: Draft, team_id: Int, id: Int, newcomer: Player) -> TeamChange {
-  (before, after) = roster.update_team(edit tx, draft, team_id, (edited, _) => {
+fn join(edit tx: Tx, draft: Draft, team_id: Int, id: Int, newcomer: Player) -> Revision {
+  roster.update_team(edit tx, draft, team_id, (edited, _) => {
     if edited.real_player_count() >= max_real_players { fail squad_full() }
     edited.squad[id] = newcomer
   })
-
-  changes.between(before, after)
 }

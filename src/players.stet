@@ -7,10 +7,9 @@ import server/http { Created }
 import server/owned
 import server/verbs { Verbs }
 import ./access { Draft, Login, Viewed }
-import ./changes { TeamChange }
-import ./moves { Repairs }
 import ./player { Name, Player, Position, Rating }
-import ./roster
+import ./replies { Added, Repairs }
+import ./roster { Revision }
 import ./team { Kind }
 
 pub fn add_routes(edit router: http.Router<Login>) {
@@ -71,8 +70,6 @@ fn Details.as_player(self) -> Player {
   Player { name: @name, positions, rating: @rating, is_placeholder: false }
 }
 
-data Added is Json { id: Int }
-
 fn add(draft: Draft, edit tx: Tx, new: Details) -> Created<Added> {
   Created(Added { id: roster.add_player(edit tx, draft, new.as_player()) })
 }
@@ -83,12 +80,11 @@ fn amend(draft: Draft, edit tx: Tx, id: Int, patch: http.Patch<Details>) -> Repa
   details = Details { name: current.name, positions: current.positions, rating: current.rating }
   roster.update_player(edit tx, draft, id, patch.applied_to(details).as_player())
 
-  var teams = List<TeamChange>()
+  var revisions = List<Revision>()
   for kind in Kind.all {
     team_id = roster.team_of(edit tx, draft, id, kind) else continue
-    (before, after) = roster.update_team(edit tx, draft, team_id, (_, _) => {})
-    if after != before { teams.push(changes.between(before, after)) }
+    revisions.push(roster.update_team(edit tx, draft, team_id, (_, _) => {}))
   }
 
-  Repairs { teams }
+  Repairs.of(revisions)
 }

@@ -101,15 +101,18 @@ fn load_formations(edit tx: Tx, year: Int, team_id: Int) -> Map<Text, Formation>
   })
 }
 
+// A team as it was, and as it is after a change and its repair.
+pub type Revision { pub readonly before: Team, pub readonly after: Team }
+  claim @after.is_sound()
+
 // The one way to change a squad or a formation, for one team: it repairs whatever `change` leaves,
-// and saves that. `change` also gets the next free player id. Returns the team as it was, and as it
-// is now.
+// and saves that. `change` also gets the next free player id.
 pub fn update_team(
   edit tx: Tx,
   draft: Draft,
   id: Int,
   change: fn(edit Team, edit Int) fails error.Error,
-) -> (Team, Team) {
+) -> Revision {
   // Besides the counter of ids, it can write only this team's rows, in this edition.
   claim before save_team(_, rows, _, _) { rows.team_id == id and rows.year == draft.year }
   claim never uses db.Db.write except [save_team, access.set_next_player_id]
@@ -121,7 +124,7 @@ pub fn update_team(
 
   save_team(edit tx, draft.team(id), before, after)
   if next_id != first_id { access.set_next_player_id(edit tx, draft, next_id) }
-  (before, after)
+  Revision { before, after }
 }
 
 fn revised(
@@ -137,9 +140,6 @@ fn revised(
   after.repair(edit next_id)
   after
 }
-
-pub type Revision { pub readonly before: Team, pub readonly after: Team }
-  claim @after.is_sound()
 
 // Teams that have been changed and repaired, but not saved.
 pub type Batch { pub readonly teams: List<Revision>, next_id: Int }

@@ -12,6 +12,7 @@ import ./access { Draft, Login, Viewed }
 import ./formation { Formation }
 import ./inputs { NoBody }
 import ./player { Name, Player }
+import ./replies { Added }
 import ./roster
 import ./team { Kind }
 
@@ -49,7 +50,6 @@ fn show(edition: Viewed, edit tx: Tx, id: Int) -> Sheet {
 }
 
 data NewTeam is Json { name: Name, kind: Kind }
-data Added is Json, Row { id: Int }
 
 fn add(draft: Draft, edit tx: Tx, new: NewTeam) -> Created<Added> {
   Created(row.required(tx.execute_one<Added>("""

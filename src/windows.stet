@@ -11,9 +11,10 @@ import server/verbs { Verbs }
 import ./access { Draft, Login, Viewed }
 import ./changes { TeamChange }
 import ./inputs { NoBody }
-import ./moves { Repairs }
+import ./moves
 import ./player { Name }
 import ./players
+import ./replies { Repairs }
 import ./roster { Batch }
 import ./team { Kind }
 import ./undo { Record }
@@ -64,13 +65,13 @@ fn save(draft: Draft, edit tx: Tx, new: NewWindow) -> Created<Saved> {
     values ({draft.year}, {new.name}, {new.moves.size}, {record}) returning id
     """))
 
-  Created(Saved { id, teams: changes_in(planned.batch) })
+  Created(Saved { id, teams: Repairs.of(planned.batch.teams).teams })
 }
 
 fn preview(draft: Draft, edit tx: Tx, new: NewWindow) -> Repairs {
   claim never uses db.Db.write
 
-  Repairs { teams: changes_in(plan(edit tx, draft, new.moves).batch) }
+  Repairs.of(plan(edit tx, draft, new.moves).batch.teams)
 }
 
 fn take_back(draft: Draft, edit tx: Tx, id: Int, _: NoBody) -> Repairs {
@@ -81,7 +82,7 @@ fn take_back(draft: Draft, edit tx: Tx, id: Int, _: NoBody) -> Repairs {
   planned = plan_undo(edit tx, draft, record.value)
   carry_out(edit tx, draft, planned)
   tx.must_change("delete from {draft.windows()} where id = {id}")
-  Repairs { teams: changes_in(planned.batch) }
+  Repairs.of(planned.batch.teams)
 }
 
 // ## Plans
@@ -143,10 +144,6 @@ fn carry_out(edit tx: Tx, draft: Draft, planned: Plan) {
       roster.set_retired(edit tx, draft, shift.id, shift.after.is_retired)
     }
   }
-}
-
-fn changes_in(batch: Batch) -> List<TeamChange> {
-  batch.teams.map(each => changes.between(each.before, each.after))
 }
 
 // In order of id, so that nothing that follows depends on the order of the moves.
