@@ -7,6 +7,7 @@ import server/verbs { Verbs }
 import ./access { Draft, Login }
 import ./formation { Duties, Duty }
 import ./player { is_placeholder }
+import ./refusals
 import ./replies { Repairs }
 import ./roster
 import ./team { Team }
@@ -130,8 +131,8 @@ fn refusal(of: Team, named: Named) -> Refusal? {
 fn Refusal.as_error(self) -> error.Error {
   match self {
     :no_formation => error.conflict("The team has no formation.", code: "no_formation")
-    :not_in_squad(id) => error.new(422, "Player {id} isn't in the squad.", code: "not_in_squad")
-    :placeholder(id) => error.conflict("Player {id} is a placeholder.", code: "placeholder")
+    :not_in_squad(id) => refusals.not_in_squad(id)
+    :placeholder(id) => refusals.placeholder(id)
     :not_in_lineup(id) =>
       error.new(422, "Player {id} doesn't start in every formation.", code: "not_in_lineup")
   }

@@ -8,6 +8,7 @@ import ./formation { Duty, Formation, Plan }
 import ./inputs { NoBody }
 import ./lineup
 import ./player { Name, Squad, is_placeholder }
+import ./refusals
 import ./roster
 import ./team { Team }
 
@@ -59,7 +60,7 @@ fn apply_plan(edit edited: Team, edit next_id: Int, name: Name, plan: Plan) {
   for duty in Duty.all {
     id = plan.duties.holder(duty) else continue
     if is_placeholder(edited.squad, id) and built.duties.holder(duty) != id {
-      fail error.conflict("Player {id} is a placeholder.", code: "placeholder")
+      fail refusals.placeholder(id)
     }
   }
 }
@@ -96,9 +97,7 @@ fn check_plan(squad: Squad, plan: Plan) {
     invariant names_are_good(squad, plan, at)
 
     id = slot.player_id else continue
-    if not squad.has(id) {
-      fail error.new(422, "Player {id} isn't in the squad.", code: "not_in_squad")
-    }
+    if not squad.has(id) { fail refusals.not_in_squad(id) }
 
     if not player.can_play(squad, id, slot.position) {
       fail error.new(422, "Player {id} can't play {slot.position}.", code: "out_of_position")

@@ -7,6 +7,7 @@ import server/verbs { Verbs }
 import ./access { Draft, Login }
 import ./inputs { NoBody }
 import ./player { Player }
+import ./refusals
 import ./replies { Repairs }
 import ./roster { Revision }
 import ./team { Kind }
@@ -18,12 +19,6 @@ pub fn add_routes(edit router: http.Router<Login>) {
   router.change("DELETE /editions/:year/players/:id/national-side", leave_national_side)
   router.change("PUT /editions/:year/players/:id/retirement", retire)
   router.change("DELETE /editions/:year/players/:id/retirement", come_back)
-}
-
-pub const max_real_players = 200
-
-pub fn squad_full() -> error.Error {
-  error.conflict("A squad can have {max_real_players} real players.", code: "squad_full")
 }
 
 data Destination is Json { team_id: Int }
@@ -103,7 +98,7 @@ fn leave(edit tx: Tx, draft: Draft, team_id: Int, id: Int) -> Revision {
 
 fn join(edit tx: Tx, draft: Draft, team_id: Int, id: Int, newcomer: Player) -> Revision {
   roster.update_team(edit tx, draft, team_id, (edited, _) => {
-    if edited.real_player_count() >= max_real_players { fail squad_full() }
     edited.squad[id] = newcomer
+    refusals.check_squad_size(edited)
   })
 }

@@ -7,6 +7,7 @@ import ./access { Draft, Players, TeamDraft, Writable }
 import ./formation { Duties, Formation }
 import ./lineup { Slot }
 import ./player { Player }
+import ./refusals
 import ./team { Kind, Team }
 
 // Returns the new player's id.
@@ -27,10 +28,7 @@ fn insert_player(edit tx: Tx, players: Writable<Players>, year: Int, id: Int, ne
 // Only a repair may create, move or remove a placeholder, so this refuses one.
 pub fn real_player(edit tx: Tx, draft: Draft, id: Int) -> Player {
   found = error.found(tx.one<Player>("select * from {draft.players()} where id = {id}"))
-  if found.is_placeholder {
-    fail error.conflict("Player {id} is a placeholder.", code: "placeholder")
-  }
-
+  if found.is_placeholder { fail refusals.placeholder(id) }
   found
 }
 

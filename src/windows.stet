@@ -11,9 +11,9 @@ import server/verbs { Verbs }
 import ./access { Draft, Login, Viewed }
 import ./changes { TeamChange }
 import ./inputs { NoBody }
-import ./moves
 import ./player { Name }
 import ./players
+import ./refusals
 import ./replies { Repairs }
 import ./roster { Batch }
 import ./team { Kind }
@@ -99,7 +99,7 @@ fn plan(edit tx: Tx, draft: Draft, asked: [Move]) -> Plan {
   shifts = window.shifts(asked, people)
   batch = roster.revise_teams(edit tx, draft, window.changed_teams(shifts), edited => {
     window.move_players(edit edited, shifts)
-    if edited.real_player_count() > moves.max_real_players { fail moves.squad_full() }
+    refusals.check_squad_size(edited)
   })
 
   Plan { shifts, batch }

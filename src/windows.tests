@@ -195,8 +195,12 @@ test "full squads can swap players, but not gain one" {
       expect is_refused(reply, 409, "squad_full")
     }
 
+    expect is_refused(helpers.transfer_to(2028, ned, rovers), 409, "squad_full")
     expect save_window(one_more + [ask("retire", 999)]).text_at("code") == "bad_moves"
     expect profile(ned).json_at("club_id") == "null" and windows_of(2028).size == 2
+
+    expect lead().delete("/editions/2028/players/{kit}/club").status() == 200
+    expect helpers.transfer_to(2028, ned, rovers).status() == 200
   })
 }
 
