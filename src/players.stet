@@ -1,7 +1,6 @@
 // The routes for an edition's players. A player has the same id in every edition.
 import error
 import json { Json }
-import sql { Row }
 import server/db { Page, Tx }
 import server/http { Created }
 import server/owned
@@ -9,7 +8,7 @@ import server/verbs { Verbs }
 import ./access { Draft, Login, Viewed }
 import ./player { Name, Player, Position, Rating }
 import ./replies { Added, Repairs }
-import ./roster { Revision }
+import ./roster { Profile, Revision }
 import ./team { Kind }
 
 pub fn add_routes(edit router: http.Router<Login>) {
@@ -19,34 +18,10 @@ pub fn add_routes(edit router: http.Router<Login>) {
   router.change("PATCH /editions/:year/players/:id", amend)
 }
 
-pub data Profile {
-  id: Int,
-  name: Text,
-  positions: List<Position>,
-  rating: Rating,
-  is_placeholder: Bool,
-  is_retired: Bool,
-  club_id: Int?,
-  national_side_id: Int?,
-}
-
-pub Profile is Json { writes_null = true }
-pub Profile is Row
-
-pub fn profiles(year: Int) -> sql.Rows<Profile> {
-  """
-    select id, name, positions, rating, is_placeholder, is_retired,
-      club.team_id as club_id, side.team_id as national_side_id
-    from {access.players(year)}
-    left join {access.members(year)} club on club.player_id = player.id and club.kind = 'club'
-    left join {access.members(year)} side on side.player_id = player.id and side.kind = 'national'
-    """
-}
-
 data Search is http.Query { name: Text? = none, position: Position? = none }
 
 fn list(edition: Viewed, edit tx: Tx, search: Search, paging: owned.Wanted<500>) -> Page<Profile> {
-  var rows = profiles(edition.year)
+  var rows = roster.profiles(edition.year)
   if search.name is some(part) {
     rows = rows.where("name ilike '%' || {db.escape_like(part)} || '%'")
   }
@@ -56,7 +31,7 @@ fn list(edition: Viewed, edit tx: Tx, search: Search, paging: owned.Wanted<500>)
 }
 
 fn show(edition: Viewed, edit tx: Tx, id: Int) -> Profile {
-  error.found(tx.find<Profile>(profiles(edition.year), id))
+  error.found(tx.find<Profile>(roster.profiles(edition.year), id))
 }
 
 type Positions = List<Position> where 1 <= it.size <= 10, "needs 1 to 10 positions"

@@ -1,12 +1,13 @@
 // Reads and writes the rows of an edition's roster.
 import error
+import json { Json }
 import sql { Row }
 import server/db { Tx }
 import server/tables
 import ./access { Draft, Players, TeamDraft, Writable }
 import ./formation { Duties, Formation }
 import ./lineup { Slot }
-import ./player { Player }
+import ./player { Player, Position, Rating }
 import ./refusals
 import ./team { Kind, Team }
 
@@ -47,6 +48,31 @@ pub fn is_retired(edit tx: Tx, draft: Draft, id: Int) -> Bool {
 
 pub fn set_retired(edit tx: Tx, draft: Draft, id: Int, retired: Bool) {
   tx.must_change("update {draft.players()} set is_retired = {retired} where id = {id}")
+}
+
+// A player as the API shows them, with their teams.
+pub data Profile {
+  id: Int,
+  name: Text,
+  positions: List<Position>,
+  rating: Rating,
+  is_placeholder: Bool,
+  is_retired: Bool,
+  club_id: Int?,
+  national_side_id: Int?,
+}
+
+pub Profile is Json { writes_null = true }
+pub Profile is Row
+
+pub fn profiles(year: Int) -> sql.Rows<Profile> {
+  """
+    select id, name, positions, rating, is_placeholder, is_retired,
+      club.team_id as club_id, side.team_id as national_side_id
+    from {access.players(year)}
+    left join {access.members(year)} club on club.player_id = player.id and club.kind = 'club'
+    left join {access.members(year)} side on side.player_id = player.id and side.kind = 'national'
+    """
 }
 
 // The id of the player's club or national side.

@@ -8,8 +8,7 @@ import server/owned
 import server/verbs { Verbs }
 import ./access { Login, Viewed }
 import ./changes { TeamChange }
-import ./players { Profile }
-import ./roster
+import ./roster { Profile }
 
 pub fn add_routes(edit router: http.Router<Login>) {
   router.query("GET /editions/:year/changes/players", list_players)
@@ -25,7 +24,7 @@ data PlayerChange is Json { what: List<Difference>, before: Profile?, after: Pro
 
 // A real player is never deleted. Placeholders come and go, and are in the teams' report.
 fn list_players(edition: Viewed, edit tx: Tx, paging: owned.Wanted<500>) -> Page<PlayerChange> {
-  (now, was) = (players.profiles(edition.year), players.profiles(baseline(edition)))
+  (now, was) = (roster.profiles(edition.year), roster.profiles(baseline(edition)))
   changed: sql.Rows<Profile> = """
     select * from {now} this_year where not this_year.is_placeholder
     except select * from {was} last_year

@@ -12,7 +12,6 @@ import ./access { Draft, Login, Viewed }
 import ./changes { TeamChange }
 import ./inputs { NoBody }
 import ./player { Name }
-import ./players
 import ./refusals
 import ./replies { Repairs }
 import ./roster { Batch }
@@ -149,7 +148,7 @@ fn carry_out(edit tx: Tx, draft: Draft, planned: Plan) {
 // In order of id, so that nothing that follows depends on the order of the moves.
 fn find_people(edit tx: Tx, draft: Draft, ids: [Int]) -> Map<Int, Person> {
   found = tx.all<Person>(
-    "select * from {players.profiles(draft.year)} profile where id = any({ids}) order by id"
+    "select * from {roster.profiles(draft.year)} profile where id = any({ids}) order by id"
   )
 
   Map.of(found, person => (person.id, person))
