@@ -142,7 +142,34 @@ test "any other refusal of a formation comes before that of a placeholder's duty
     expect is_refused(save_formation(2027, 1, "Cup", plan), 409, "too_many_formations")
     expect contents_of(2027) == before
     plan.duties.corners = 99
+    for name in ["Home", "Cup"] {
+      expect is_refused(save_formation(2027, 1, name, plan), 422, "not_in_lineup")
+      expect contents_of(2027) == before
+    }
+  })
+}
+
+test "a plan with many faults is refused for each in turn, as the earlier ones are mended" {
+  with_server(() => {
+    set_up_rovers()
+    good = read_home()
+
+    // The slots go by their order, whatever their faults are. Gus is both out of position and
+    // named twice.
+    var plan = copy good
+    plan.slots[10].position = :goalkeeper
+    (plan.slots[3].player_id, plan.slots[4].player_id, plan.slots[5].player_id) = (3, 1, 99)
+    plan.duties.corners = 99
+    for (code, at) in [
+      ("one_goalkeeper", 10),
+      ("picked_twice", 3),
+      ("out_of_position", 4),
+      ("not_in_squad", 5),
+    ] {
+      expect is_refused(save_formation(2027, 1, "Home", plan), 422, code)
+      plan.slots[at] = good.slots[at]
+    }
+
     expect is_refused(save_formation(2027, 1, "Home", plan), 422, "not_in_lineup")
-    expect contents_of(2027) == before
   })
 }
