@@ -122,7 +122,7 @@ fn refusal(of: Team, named: Named) -> Refusal? {
 
   // A duty needs a slot. The repair would quietly pass it on, but an editor should be told.
   for id in named.ids() {
-    if of.formations.any((_, saved) => not saved.fields(id)) { return :not_in_lineup(id) }
+    if of.formations.any((_, saved) => not saved.has_starter(id)) { return :not_in_lineup(id) }
   }
 
   none

@@ -235,8 +235,8 @@ test "whoever has come and gone, a repair leaves duties that were set, and all e
     club.repair(edit next_id)
   }
 
-  regulars =
-    club.squad.keys().filter(id => id < 100 and club.formations.all((_, saved) => saved.fields(id)))
+  regulars = club.squad.keys()
+    .filter(id => id < 100 and club.formations.all((_, saved) => saved.has_starter(id)))
   if regulars.is_empty() { return }
   ids: List<Int?> = picks.map(pick => pick.map(at => regulars[Int(at) % regulars.size]))
   if ids.all(id => id is none) { return }

@@ -85,7 +85,7 @@ test "every write to a released edition is refused" {
       lead().post("/editions/2027/players", `{"name":"Ivo","positions":["striker"],"rating":50}`),
       lead().patch(star, `{"rating":1}`),
       transfer_to(2027, league.star, league.city),
-      helpers.select(2027, league.partner, league.nation),
+      helpers.call_up_to(2027, league.partner, league.nation),
       lead().delete("{star}/club"),
       lead().delete("{star}/national-side"),
       lead().put("{star}/retirement", ""),

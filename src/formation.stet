@@ -81,7 +81,7 @@ pub fn Formation.as_plan(self) -> Plan {
   }
 }
 
-pub fn Formation.fields(self, id: Int) -> Bool { @slots.any(slot => slot.player_id == id) }
+pub fn Formation.has_starter(self, id: Int) -> Bool { @slots.any(slot => slot.player_id == id) }
 
 // Any starter may inherit the captaincy, but only an outfielder may inherit a kick.
 spec fn may_inherit(slot: Slot, duty: Duty) -> Bool {
@@ -130,7 +130,7 @@ pub fn build(edit squad: Squad, edit next_id: Int, plan: Plan) -> Formation {
 
   // A real player who is still in the lineup keeps their duties, and any other duty is passed on.
   claim every duty: Duty {
-    if plan.duties.holder(duty) is some(id) and is_real(squad, id) and result.fields(id) {
+    if plan.duties.holder(duty) is some(id) and is_real(squad, id) and result.has_starter(id) {
       result.duties.holder(duty) == id
     } else {
       is_heir(squad, result.slots, duty, result.duties.holder(duty))

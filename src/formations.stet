@@ -148,7 +148,7 @@ proof fn named_players_start(before: Squad, after: Squad, plan: Plan, built: For
   require lineup.follows_the_plan(before, plan.slots, built.slots)
   claim every slot in plan.slots {
     if slot.player_id is some(id) {
-      is_placeholder(after, id) or (is_real(after, id) and built.fields(id))
+      is_placeholder(after, id) or (is_real(after, id) and built.has_starter(id))
     }
   }
 }

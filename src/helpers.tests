@@ -77,7 +77,7 @@ pub fn transfer_to(year: Int, id: Int, team_id: Int) -> Reply {
   lead().put("/editions/{year}/players/{id}/club", json.object().int("team_id", team_id).finish())
 }
 
-pub fn select(year: Int, id: Int, team_id: Int) -> Reply {
+pub fn call_up_to(year: Int, id: Int, team_id: Int) -> Reply {
   body = json.object().int("team_id", team_id).finish()
   lead().put("/editions/{year}/players/{id}/national-side", body)
 }
@@ -139,7 +139,7 @@ pub fn set_up_league() -> League {
     expect transfer_to(2027, id, league.rovers).status() == 200
   }
 
-  expect select(2027, league.star, league.nation).status() == 200
+  expect call_up_to(2027, league.star, league.nation).status() == 200
   for id in [league.rovers, league.city, league.nation] {
     expect save_formation(2027, id, "Home", open_plan()).status() == 200
   }
@@ -162,7 +162,7 @@ pub fn set_up_bare_league() -> BareLeague {
   }
 
   expect transfer_to(2027, league.striker, league.united).status() == 200
-  expect select(2027, league.striker, league.nation).status() == 200
+  expect call_up_to(2027, league.striker, league.nation).status() == 200
   league
 }
 

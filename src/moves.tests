@@ -2,7 +2,7 @@ import keys
 import tasks
 import server/scenarios
 import ./helpers {
-  add_player, add_team, is_refused, lead, lineup_of, save_formation, select, set_up_bare_league,
+  add_player, add_team, call_up_to, is_refused, lead, lineup_of, save_formation, set_up_bare_league,
   set_up_league, sheet, transfer_to, with_server,
 }
 import ./reports { teams_in }
@@ -55,12 +55,12 @@ test "a move to the wrong kind of team, or of a placeholder, is refused and chan
     before = sheet(2027, league.rovers).body
     expect transfer_to(2027, league.star, league.nation).text_at("code") == "no_such_team"
     expect transfer_to(2027, league.star, 99).text_at("code") == "no_such_team"
-    expect select(2027, league.star, league.city).text_at("code") == "no_such_team"
+    expect call_up_to(2027, league.star, league.city).text_at("code") == "no_such_team"
     expect transfer_to(2027, 999, league.city).status() == 404
 
     stand_in = lineup_of(2027, league.rovers, "Home")[0]
     expect transfer_to(2027, stand_in, league.city).text_at("code") == "placeholder"
-    expect select(2027, stand_in, league.nation).text_at("code") == "placeholder"
+    expect call_up_to(2027, stand_in, league.nation).text_at("code") == "placeholder"
     expect sheet(2027, league.rovers).body == before
   })
 }
@@ -99,7 +99,7 @@ test "a retirement repairs the club with a reserve, and the national side with a
       .ends_with(`"is_retired":true,"club_id":null,"national_side_id":null}`)
     expect lead().put("{path}/retirement", "").body == `{"teams":[]}`
     expect transfer_to(2027, league.star, league.city).text_at("code") == "retired"
-    expect select(2027, league.star, league.nation).text_at("code") == "retired"
+    expect call_up_to(2027, league.star, league.nation).text_at("code") == "retired"
 
     expect lead().delete("{path}/retirement").status() == 204
     expect transfer_to(2027, league.star, league.city).status() == 200

@@ -3,7 +3,7 @@ import json
 import server/scenarios { Reply }
 import ./formation { PlannedDuties }
 import ./helpers {
-  add_team, lead, release_edition, save_formation, select, start_edition, transfer_to,
+  add_team, call_up_to, lead, release_edition, save_formation, start_edition, transfer_to,
 }
 import ./player { Position }
 import ./samples { four_three_three, open_plan }
@@ -53,7 +53,7 @@ pub fn set_up_for_windows() {
   set_up(() => {
     for id in [gus, ivo, jon, kit] { _ = transfer_to(2027, id, rovers) }
     for id in [leo, maxi] { _ = transfer_to(2027, id, united) }
-    for id in [ivo, leo] { _ = select(2027, id, norland) }
+    for id in [ivo, leo] { _ = call_up_to(2027, id, norland) }
     for (team_id, first, second) in [(rovers, ivo, jon), (united, leo, maxi), (norland, ivo, leo)] {
       var plan = open_plan()
       (plan.slots[9].player_id, plan.slots[10].player_id) = (first, second)
@@ -77,7 +77,7 @@ pub fn set_up_for_duties() {
     add_named(wes, "Wes", :left_wing, 75)
     for id in [gus, dan, ivo, wes] { _ = transfer_to(2027, id, rovers) }
     _ = transfer_to(2027, leo, united)
-    for id in [dan, ivo] { _ = select(2027, id, norland) }
+    for id in [dan, ivo] { _ = call_up_to(2027, id, norland) }
     for id in [rovers, norland] { _ = save_formation(2027, id, "4-4-2", open_plan()) }
     _ = save_formation(2027, rovers, "4-3-3", four_three_three())
   })

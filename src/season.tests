@@ -5,7 +5,7 @@ import keys
 import server/scenarios { Reply }
 import ./formation { Duty }
 import ./helpers {
-  add_player, add_team, contents_of, is_refused, lead, release_edition, select, start_edition,
+  add_player, add_team, call_up_to, contents_of, is_refused, lead, release_edition, start_edition,
   transfer_to, with_server,
 }
 import ./player { Position }
@@ -108,7 +108,7 @@ fn Season.join(edit self, who: Size, kind: Kind, pick: Pick) {
   edit person = @person(who)
   reply = match kind {
     :club => transfer_to(year, person.id, to.id)
-    :national => select(year, person.id, to.id)
+    :national => call_up_to(year, person.id, to.id)
   }
 
   expect reply.status() == if to.is_gone { 422 } else if person.is_retired { 409 } else { 200 }

@@ -3,8 +3,8 @@ import keys
 import server/scenarios { Reply }
 import ./formation { Formation }
 import ./helpers {
-  League, add_player, add_team, lead, release_edition, save_formation, select, set_up_league, sheet,
-  start_edition, transfer_to, with_server,
+  League, add_player, add_team, call_up_to, lead, release_edition, save_formation, set_up_league,
+  sheet, start_edition, transfer_to, with_server,
 }
 
 with scenarios, Keys, keys.KeyChecks = helpers.fake_keys()
@@ -31,7 +31,7 @@ test "each kind of change to a player is reported, unless it was undone" {
     league = start_next_season()
     _ = transfer_to(2028, league.star, league.city)
     _ = lead().put("/editions/2028/players/{league.partner}/retirement", "")
-    _ = select(2028, league.reserve, league.nation)
+    _ = call_up_to(2028, league.reserve, league.nation)
     details = `{"name":"Ivo","positions":["left_wing"],"rating":71}`
     _ = lead().patch("/editions/2028/players/{league.reserve}", details)
     newcomer = add_player(2028, 50, [:goalkeeper])

@@ -38,7 +38,8 @@ spec fn is_undisturbed(squad: Squad, before: Formation, after: Formation) -> Boo
           }
   })
     and every duty: Duty {
-      if is_real(squad, before.duties.holder(duty)) and after.fields(before.duties.holder(duty)) {
+      if is_real(squad, before.duties.holder(duty))
+          and after.has_starter(before.duties.holder(duty)) {
         after.duties.holder(duty) == before.duties.holder(duty)
       }
     }
@@ -52,7 +53,7 @@ spec fn has_best_replacements(squad: Squad, before: Formation, after: Formation)
       if not member.is_placeholder
           and member.positions.has(before.slots[i].position)
           and after.slots[i].player_id != before.slots[i].player_id
-          and not after.fields(id) {
+          and not after.has_starter(id) {
         squad.get(after.slots[i].player_id) is some(chosen)
           and not chosen.is_placeholder
           and (chosen.rating > member.rating
@@ -65,7 +66,7 @@ spec fn has_best_replacements(squad: Squad, before: Formation, after: Formation)
 // Each duty that a placeholder had, or someone who has left the lineup, has gone to its heir.
 spec fn has_best_heirs(squad: Squad, before: Formation, after: Formation) -> Bool {
   every duty: Duty {
-    (is_real(squad, before.duties.holder(duty)) and after.fields(before.duties.holder(duty)))
+    (is_real(squad, before.duties.holder(duty)) and after.has_starter(before.duties.holder(duty)))
       or formation.is_heir(squad, after.slots, duty, after.duties.holder(duty))
   }
 }
@@ -81,7 +82,7 @@ pub fn Team.repair(edit self, edit next_id: Int) {
   claim every id, member in old @squad { member.is_placeholder or @squad.get(id) == some(member) }
   claim every id, member in @squad {
     if member.is_placeholder {
-      any _, saved in @formations { saved.fields(id) }
+      any _, saved in @formations { saved.has_starter(id) }
     } else {
       (old @squad).has(id)
     }
@@ -155,6 +156,6 @@ fn Team.drop_idle_placeholders(edit self) {
   }
 
   @squad.retain((id, member) => {
-    not member.is_placeholder or @formations.any((_, saved) => saved.fields(id))
+    not member.is_placeholder or @formations.any((_, saved) => saved.has_starter(id))
   })
 }

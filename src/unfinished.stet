@@ -55,12 +55,14 @@ fn entry_for(listed: Team) -> Entry {
   }
 
   claim every each in result.placeholders {
-    every name, saved in listed.formations { each.formations.has(name) == saved.fields(each.id) }
+    every name, saved in listed.formations {
+      each.formations.has(name) == saved.has_starter(each.id)
+    }
   }
 
   placeholders = listed.squad.filter_map((id, member) => {
     if not member.is_placeholder { return none }
-    formations = listed.formations.keys().filter(name => listed.formations[name].fields(id))
+    formations = listed.formations.keys().filter(name => listed.formations[name].has_starter(id))
     Placeholder { id, positions: member.positions, formations }
   })
 
