@@ -9,7 +9,7 @@ import server/owned
 import server/row
 import server/verbs { Verbs }
 import ./access { Lead, Login, Role, TokenKeeper }
-import ./inputs { NoBody }
+import ./inputs { AccountName, NoBody }
 import ./replies { Added }
 
 pub fn add_routes(edit router: http.Router<Login>) {
@@ -35,9 +35,7 @@ fn list(lead: Staff<Login>, edit tx: Tx, paging: owned.Wanted<500>) -> Page<Acco
   tx.page<Account>(rows, "id", paging.page())
 }
 
-type Name = Text where 1 <= it.char_count() <= 100
-
-data NewAccount is Json { name: Name, role: Role }
+data NewAccount is Json { name: AccountName, role: Role }
 
 fn add_account(lead: Lead, edit tx: Tx, new: NewAccount) -> Created<Added> {
   Created(row.required(tx.execute_one<Added>("""

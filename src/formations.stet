@@ -5,9 +5,9 @@ import server/http
 import server/verbs { Verbs }
 import ./access { Draft, Login }
 import ./formation { Duty, Formation, Plan }
-import ./inputs { NoBody }
+import ./inputs { Name, NoBody }
 import ./lineup
-import ./player { Name, Position, Squad, can_play, is_placeholder, is_real }
+import ./player { Position, Squad, can_play, is_placeholder, is_real }
 import ./refusals
 import ./roster
 import ./team { Team }

@@ -1,9 +1,16 @@
-// A write that didn't read its body would go ahead whatever that asked for. So a handler that has
-// no use for one takes a NoBody, which accepts only none or an empty JSON object.
+// Inputs that a handler reads from a request.
 import error
 import json { Json }
 import server/http
 
+// Of a player, a team, a formation or a window.
+pub type Name = Text where it.char_count() <= 100 and not it.is_blank(), "needs 1 to 100 characters"
+
+// Unlike a Name, this may be all spaces.
+pub type AccountName = Text where 1 <= it.char_count() <= 100
+
+// A write that didn't read its body would go ahead whatever that asked for. So a handler that has
+// no use for one takes a NoBody, which accepts only none or an empty JSON object.
 pub data NoBody {}
 
 data EmptyObject is Json {}
@@ -11,6 +18,9 @@ data EmptyObject is Json {}
 pub NoBody is http.Input {
   source = :body
   fn read(request: http.Request, _name: Str) -> NoBody {
+    // The library's own inputs can't accept both no body and `{}`, and refuse the rest in these
+    // words. An input of ours can only read the request through this opt-out, which means that no
+    // name that it reads is checked against the route. This one reads just the body.
     sent = request.any_sent().body()
     if not sent.is_empty() {
       _ = json.decode_strict<EmptyObject>(sent) catch _ {

@@ -28,9 +28,9 @@ claim before db.Db.write inside db.change {
   access.hold_token returned _ or access.is_read_only returned true
 }
 
-// Only `update_team`, `save_teams` and the copy of an edition write a squad's or a lineup's rows.
+// Only `update_team`, `save_batch` and the copy of an edition write a squad's or a lineup's rows.
 // Deleting a team or an edition also removes them, by cascade.
-claim never uses access.Draft.team except [roster.update_team, roster.save_teams]
+claim never uses access.Draft.team except [roster.update_team, roster.save_batch]
 claim never uses access.Draft.members except [roster.copy_from]
 claim never uses access.Draft.formations except [roster.copy_from]
 claim never uses access.Draft.slots except [roster.copy_from]

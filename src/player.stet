@@ -17,9 +17,6 @@ pub type Position =
 pub Position is Json
 pub Position is Row
 
-// Of a player, a team or a formation.
-pub type Name = Text where it.char_count() <= 100 and not it.is_blank(), "needs 1 to 100 characters"
-
 pub type Rating = Int where 1 <= it <= 99
 
 pub data Player { name: Text, positions: List<Position>, rating: Rating, is_placeholder: Bool }

@@ -6,7 +6,8 @@ import server/http { Created }
 import server/owned
 import server/verbs { Verbs }
 import ./access { Draft, Login, Viewed }
-import ./player { Name, Player, Position, Rating }
+import ./inputs { Name }
+import ./player { Player, Position, Rating }
 import ./replies { Added, Repairs }
 import ./roster { Profile, Revision }
 import ./team { Kind }

@@ -11,6 +11,8 @@ import ./player { Player, Position, Rating }
 import ./refusals
 import ./team { Kind, Team }
 
+// ## Players
+
 // Returns the new player's id.
 pub fn add_player(edit tx: Tx, draft: Draft, new: Player) -> Int {
   id = access.next_player_id(edit tx, draft.year)
@@ -26,7 +28,8 @@ fn insert_player(edit tx: Tx, players: Writable<Players>, year: Int, id: Int, ne
     """)
 }
 
-// Only a repair may create, move or remove a placeholder, so this refuses one.
+// A placeholder comes and goes with its team's lineups, through a repair, a new formation or an
+// undo. No request may edit, move or retire one by its id, so this refuses one.
 pub fn real_player(edit tx: Tx, draft: Draft, id: Int) -> Player {
   found = error.found(tx.one<Player>("select * from {draft.players()} where id = {id}"))
   if found.is_placeholder { fail refusals.placeholder(id) }
@@ -82,6 +85,8 @@ pub fn team_of(edit tx: Tx, draft: Draft, player_id: Int, kind: Kind) -> Int? {
   )
 }
 
+// ## Reading teams
+
 pub fn kind_of(edit tx: Tx, draft: Draft, team_id: Int) -> Kind? {
   tx.one<Kind>("select kind from {draft.teams()} where id = {team_id}")
 }
@@ -125,12 +130,17 @@ fn load_formations(edit tx: Tx, year: Int, team_id: Int) -> Map<Text, Formation>
   })
 }
 
+// ## Changing squads and formations
+// There are two ways, and both repair each team before it's saved. `update_team` changes one team.
+// For several that change together, `prepare_batch` writes nothing, and `save_batch` then saves
+// all.
+
 // A team as it was, and as it is after a change and its repair.
 pub type Revision { pub readonly before: Team, pub readonly after: Team }
   claim @after.is_sound()
 
-// The one way to change a squad or a formation, for one team: it repairs whatever `change` leaves,
-// and saves that. `change` also gets the next free player id.
+// Repairs whatever `change` leaves of the team, and saves that. `change` also gets the next free
+// player id.
 pub fn update_team(
   edit tx: Tx,
   draft: Draft,
@@ -138,15 +148,15 @@ pub fn update_team(
   change: fn(edit Team, edit Int) fails error.Error,
 ) -> Revision {
   // Besides the counter of ids, it can write only this team's rows, in this edition.
-  claim before save_team(_, rows, _, _) { rows.team_id == id and rows.year == draft.year }
-  claim never uses db.Db.write except [save_team, access.set_next_player_id]
+  claim before write_difference(_, rows, _, _) { rows.team_id == id and rows.year == draft.year }
+  claim never uses db.Db.write except [write_difference, access.set_next_player_id]
 
   before = error.found(load_team(edit tx, draft.year, id))
   first_id = access.next_player_id(edit tx, draft.year)
   var next_id = first_id
   after = revised(before, edit next_id, change)
 
-  save_team(edit tx, draft.team(id), before, after)
+  write_difference(edit tx, draft.team(id), before, after)
   if next_id != first_id { access.set_next_player_id(edit tx, draft, next_id) }
   Revision { before, after }
 }
@@ -168,9 +178,8 @@ fn revised(
 // Teams that have been changed and repaired, but not saved.
 pub type Batch { pub readonly teams: List<Revision>, next_id: Int }
 
-// With `save_teams`, this is `update_team` for several teams that change together. New placeholders
-// are numbered in the order of `ids`.
-pub fn revise_teams(
+// New placeholders are numbered in the order of `ids`.
+pub fn prepare_batch(
   edit tx: Tx,
   draft: Draft,
   ids: [Int],
@@ -187,7 +196,7 @@ pub fn revise_teams(
 }
 
 // The database allows a player one club at a time, so everyone leaves before anyone joins.
-pub fn save_teams(edit tx: Tx, draft: Draft, batch: Batch) {
+pub fn save_batch(edit tx: Tx, draft: Draft, batch: Batch) {
   // Besides the counter of ids, it can write only each team's own rows, in this edition.
   claim before delete_old_rows(_, rows, was, _) {
     rows.team_id == was.id and rows.year == draft.year
@@ -217,8 +226,10 @@ pub fn save_teams(edit tx: Tx, draft: Draft, batch: Batch) {
   access.set_next_player_id(edit tx, draft, batch.next_id)
 }
 
-// Writes only what differs.
-fn save_team(edit tx: Tx, rows: TeamDraft, before: Team, after: Team) {
+// ## Writing a team's rows
+// Only what differs is written.
+
+fn write_difference(edit tx: Tx, rows: TeamDraft, before: Team, after: Team) {
   proved require after.is_sound()
   claim never uses tables.Shared.rows except [
     TeamDraft.members,
@@ -277,6 +288,8 @@ fn insert_formation(edit tx: Tx, rows: TeamDraft, name: Str, saved: Formation) {
 
   _ = tx.insert_all(rows.slots(), slots)
 }
+
+// ## Copying an edition
 
 // Fills an empty draft with an exact copy of another edition, ids included.
 pub fn copy_from(edit tx: Tx, draft: Draft, source: Int) {

@@ -13,7 +13,7 @@ test "two clubs that are saved together can swap players" {
     keeper = helpers.add_player(2027, 60, [:goalkeeper])
     expect transfer_to(2027, keeper, league.city).status() == 200
     in_draft(2027, (tx, draft) => {
-      batch = revise_teams(edit tx, draft, [league.rovers, league.city], edited => {
+      batch = prepare_batch(edit tx, draft, [league.rovers, league.city], edited => {
         (leaving, joining) = if edited.id == league.city {
           (keeper, league.star)
         } else {
@@ -25,7 +25,7 @@ test "two clubs that are saved together can swap players" {
           samples.real(60, [if joining == keeper { :goalkeeper } else { :striker }])
       })
 
-      save_teams(edit tx, draft, batch)
+      save_batch(edit tx, draft, batch)
     })
 
     expect lineup_of(2027, league.rovers, "Home")[0] == keeper

@@ -10,8 +10,8 @@ import server/row
 import server/verbs { Verbs }
 import ./access { Draft, Login, Viewed }
 import ./formation { Formation }
-import ./inputs { NoBody }
-import ./player { Name, Player }
+import ./inputs { Name, NoBody }
+import ./player { Player }
 import ./replies { Added }
 import ./roster
 import ./team { Kind }

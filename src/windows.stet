@@ -10,8 +10,7 @@ import server/row_ids
 import server/verbs { Verbs }
 import ./access { Draft, Login, Viewed }
 import ./changes { TeamChange }
-import ./inputs { NoBody }
-import ./player { Name }
+import ./inputs { Name, NoBody }
 import ./refusals
 import ./replies { Repairs }
 import ./roster { Batch }
@@ -54,73 +53,73 @@ data Saved is Json { id: Int, teams: List<TeamChange> }
 Saved is row_ids.Searchable { skip teams }
 
 fn save(draft: Draft, edit tx: Tx, new: NewWindow) -> Created<Saved> {
-  claim before db.Db.write { plan returned _ }
+  claim before db.Db.write { work_out returned _ }
 
-  planned = plan(edit tx, draft, new.moves)
-  carry_out(edit tx, draft, planned)
-  record = json.AsText(record_of(planned))
+  outcome = work_out(edit tx, draft, new.moves)
+  carry_out(edit tx, draft, outcome)
+  record = json.AsText(record_of(outcome))
   id = row.required(tx.execute_one<Int>("""
     insert into {draft.windows()} (year, name, move_count, record)
     values ({draft.year}, {new.name}, {new.moves.size}, {record}) returning id
     """))
 
-  Created(Saved { id, teams: Repairs.of(planned.batch.teams).teams })
+  Created(Saved { id, teams: Repairs.of(outcome.batch.teams).teams })
 }
 
 fn preview(draft: Draft, edit tx: Tx, new: NewWindow) -> Repairs {
   claim never uses db.Db.write
 
-  Repairs.of(plan(edit tx, draft, new.moves).batch.teams)
+  Repairs.of(work_out(edit tx, draft, new.moves).batch.teams)
 }
 
 fn take_back(draft: Draft, edit tx: Tx, id: Int, _: NoBody) -> Repairs {
-  claim before db.Db.write { plan_undo returned _ }
+  claim before db.Db.write { work_out_undo returned _ }
 
   record =
     error.found(tx.one<json.AsText<Record>>("select record from {draft.windows()} where id = {id}"))
-  planned = plan_undo(edit tx, draft, record.value)
-  carry_out(edit tx, draft, planned)
+  outcome = work_out_undo(edit tx, draft, record.value)
+  carry_out(edit tx, draft, outcome)
   tx.must_change("delete from {draft.windows()} where id = {id}")
-  Repairs.of(planned.batch.teams)
+  Repairs.of(outcome.batch.teams)
 }
 
-// ## Plans
+// ## Outcomes
 
 // All that a window or its undo will do.
-data Plan { shifts: List<Shift>, batch: Batch }
+data Outcome { shifts: List<Shift>, batch: Batch }
 
-fn plan(edit tx: Tx, draft: Draft, asked: [Move]) -> Plan {
+fn work_out(edit tx: Tx, draft: Draft, asked: [Move]) -> Outcome {
   people = find_people(edit tx, draft, asked.map(move => move.player_id))
   kinds = find_kinds(edit tx, draft, asked.filter_map(move => move.team_id))
   problems = window.problems(asked, people, kinds)
   if not problems.is_empty() { fail bad_moves(problems) }
 
   shifts = window.shifts(asked, people)
-  batch = roster.revise_teams(edit tx, draft, window.changed_teams(shifts), edited => {
+  batch = roster.prepare_batch(edit tx, draft, window.changed_teams(shifts), edited => {
     window.move_players(edit edited, shifts)
     refusals.check_squad_size(edited)
   })
 
-  Plan { shifts, batch }
+  Outcome { shifts, batch }
 }
 
-fn record_of(planned: Plan) -> Record {
+fn record_of(outcome: Outcome) -> Record {
   Record {
-    players: planned.shifts.map(shift => undo.record_player(shift)),
+    players: outcome.shifts.map(shift => undo.record_player(shift)),
     teams: Map.of(
-      planned.batch.teams,
+      outcome.batch.teams,
       each => (each.before.id, undo.record_team(each.before, each.after)),
     ),
   }
 }
 
-fn plan_undo(edit tx: Tx, draft: Draft, record: Record) -> Plan {
+fn work_out_undo(edit tx: Tx, draft: Draft, record: Record) -> Outcome {
   people = find_people(edit tx, draft, record.players.map(each => each.id))
   shifts = undo.shifts_back(record.players, people) else fail changed_since()
   team_ids = record.teams.keys().sorted()
   if find_kinds(edit tx, draft, team_ids).size != team_ids.size { fail changed_since() }
 
-  batch = roster.revise_teams(edit tx, draft, team_ids, edited => {
+  batch = roster.prepare_batch(edit tx, draft, team_ids, edited => {
     edited = undo.restored(edited, record.teams[edited.id], shifts) else fail changed_since()
   })
 
@@ -129,16 +128,16 @@ fn plan_undo(edit tx: Tx, draft: Draft, record: Record) -> Plan {
     panic("an undo restores each team exactly")
   }
 
-  Plan { shifts, batch }
+  Outcome { shifts, batch }
 }
 
 fn changed_since() -> error.Error {
   error.conflict("A team or a player has changed since that window.", code: "changed_since")
 }
 
-fn carry_out(edit tx: Tx, draft: Draft, planned: Plan) {
-  roster.save_teams(edit tx, draft, planned.batch)
-  for shift in planned.shifts {
+fn carry_out(edit tx: Tx, draft: Draft, outcome: Outcome) {
+  roster.save_batch(edit tx, draft, outcome.batch)
+  for shift in outcome.shifts {
     if shift.after.is_retired != shift.before.is_retired {
       roster.set_retired(edit tx, draft, shift.id, shift.after.is_retired)
     }
