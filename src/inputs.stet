@@ -18,9 +18,9 @@ data EmptyObject is Json {}
 pub NoBody is http.Input {
   source = :body
   fn read(request: http.Request, _name: Str) -> NoBody {
-    // The library's own inputs can't accept both no body and `{}`, and refuse the rest in these
-    // words. An input of ours can only read the request through this opt-out, which means that no
-    // name that it reads is checked against the route. This one reads just the body.
+    // This reads the raw body, so that it can accept an empty one and say what's wrong with any
+    // other. An input of our own can only do that through the opt-out `any_sent`. That gives up the
+    // check of a parameter's name against the route, and this reads no parameter.
     sent = request.any_sent().body()
     if not sent.is_empty() {
       _ = json.decode_strict<EmptyObject>(sent) catch _ {
