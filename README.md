@@ -1,35 +1,75 @@
 # Next Season's Game Rosters
 
-An HTTP service on Postgres that keeps a football game's rosters. Each year's edition starts as a copy of the last. Editors enter transfers and retirements, and the service repairs every formation that they affect: it promotes reserves by position and rating, creates marked placeholders where nobody can play, and hands on the captaincy and the kicks. Many moves can be made together as a transfer window, which can be previewed and undone. The release lead sees which teams still use placeholders and what has changed, and then releases the edition for good. NOTES.md has the choices that SPEC.md left open.
+This is an HTTP service that keeps a football game's rosters in Postgres. Each year's edition starts as a copy of the last. Editors enter transfers and retirements, and the service repairs every formation that they affect. It promotes reserves by position and rating, creates a marked placeholder where nobody can play, and hands on the captaincy and the kicks. The release lead then reads which teams still use placeholders and what has changed since last year, and releases the edition for good.
+
+SPEC.md is the owner's brief, and NOTES.md has the rules that must always hold and the choices that the brief left open.
 
 ## Running it
-It needs Postgres 14 or later. `stet build` writes the program to tmp/main.
+You need Stet and Postgres 14 or later, and the examples need bash and curl 7.82 or later. This builds the server, starts it and waits for it:
 
+    stet build
     export ADMIN_TOKEN=$(openssl rand -hex 16)   # the first release lead's token
-    kit/bin/with-database tmp/main &             # on a development database, unless DATABASE_URL is set
+    kit/bin/with-database tmp/main 2> server.log &
+    until curl -fs -o /dev/null 127.0.0.1:8080/healthz; do sleep 1; done
 
-It listens on 127.0.0.1:8080, unless `HOST` and `PORT` say otherwise. Several copies can share a database. Once it's up, this makes a club with one player, and retires him the next year:
+It uses a development database, unless `DATABASE_URL` names another. It listens on 127.0.0.1:8080, unless `HOST` and `PORT` say otherwise. Several copies can share a database.
 
-    api() { curl -s -X "$1" "127.0.0.1:8080$2" -H "Authorization: Bearer $ADMIN_TOKEN" ${3:+--json "$3"}; echo; }
+## From last year's edition to a release
+Run these in order, in the same shell. Their ids assume that the database starts empty. `api` prints each reply, and then its status.
+
+    api() { curl -s -w ' %{http_code}\n' -X "$1" "127.0.0.1:8080$2" -H "Authorization: Bearer $ADMIN_TOKEN" ${3:+--json "$3"}; }
+
+**1. Enter last year's edition,** which you only do once. Harbour Rovers (team 1) have twelve players, and United (team 2) have none yet.
+
     api POST /editions '{"year": 2027}'
     api POST /editions/2027/teams '{"name": "Harbour Rovers", "kind": "club"}'
-    api POST /editions/2027/players '{"name": "Ivo Brandt", "positions": ["striker"], "rating": 84}'
-    api PUT /editions/2027/players/1/club '{"team_id": 1}'
+    api POST /editions/2027/teams '{"name": "United", "kind": "club"}'
+    sign() {  # the id that the player will get, and their name, position and rating
+      api POST /editions/2027/players '{"name": "'$2'", "positions": ["'$3'"], "rating": '$4'}'
+      api PUT /editions/2027/players/$1/club '{"team_id": 1}'
+    }
+    sign 1 Gus goalkeeper 70;        sign 2 Abe right_back 66;        sign 3 Ben center_back 71
+    sign 4 Cal center_back 68;       sign 5 Dan left_back 65;         sign 6 Eli right_wing 72
+    sign 7 Fin central_midfield 74;  sign 8 Hal central_midfield 69;  sign 9 Wes left_wing 73
+    sign 10 Ivo striker 84;          sign 11 Jon striker 75;          sign 12 Kit striker 60
     api PUT /editions/2027/teams/1/formations/4-4-2 '{"slots": [{"position": "goalkeeper"},
       {"position": "right_back"}, {"position": "center_back"}, {"position": "center_back"},
       {"position": "left_back"}, {"position": "right_wing"}, {"position": "central_midfield"},
-      {"position": "central_midfield"}, {"position": "left_wing"}, {"position": "striker"},
-      {"position": "striker", "player_id": 1}], "duties": {"captain": 1}}'
+      {"position": "central_midfield"}, {"position": "left_wing"},
+      {"position": "striker", "player_id": 10}, {"position": "striker"}], "duties": {"captain": 10}}'
     api POST '/editions/2027/release?allow_unfinished=true'
+
+The formation names only Ivo, so the service picks the rest. Its reply has Ivo (10) and Jon (11) as the strikers, and Ivo with all four duties. Kit (12) is the reserve.
+
+**2. Start this year's edition, and enter its moves.** Ivo goes to United, and Gus retires.
+
     api POST /editions '{"year": 2028}'
+    api PUT /editions/2028/players/10/club '{"team_id": 2}'
     api PUT /editions/2028/players/1/retirement
+
+Each move replies with its repairs, under `teams`. In the transfer's, Rovers' slot 9 has Ivo `before` and the promoted reserve Kit `after`, and all four `duties` pass to Jon, who is now the best starter. In the retirement's, no reserve can play in goal, so slot 0 goes to "Placeholder goalkeeper" (13), with `"is_placeholder":true`.
+
+**3. Read the two lists:** the teams that aren't finished, and the changes since last year.
+
     api GET /editions/2028/placeholders
+    api GET /editions/2028/changes/players
     api GET /editions/2028/changes/teams
 
-When you upgrade from a build whose discards kept their keys, stop its copies first. It didn't record what each `Idempotency-Key` was for, so its last day's keys all go with the open draft, or at once if there's none. Two kinds stay for the rest of their day: one that added an account which has had no token yet, and any of a lead's that got 204. That may be a discard's, but if it's an edit's, a retry in a new draft still gets its old reply.
+The first has Rovers, with placeholder 13, and United, with `"has_formation":false`. Of the players, Gus has `"what":["retirement","club"]` and Ivo has `"what":["club"]`. Each team's entry shows who `joined` and `left`, and each slot and duty that differs from 2027.
+
+**4. Release it.**
+
+    api POST /editions/2028/release
+    api POST '/editions/2028/release?allow_unfinished=true'
+
+The first request gets 409 `unfinished`, because that list isn't empty. The second gets 200 with a `released_at`, and from then on any edit of 2028 gets 409 `released`. The examples further down use the next draft:
+
+    api POST /editions '{"year": 2029}'
 
 ## The API
-Every request but `GET /healthz` needs a bearer token. A list comes as `{"items", "next"}`: pass `next` as `?after=` for the following page, and `?limit=` for shorter ones. A write that's retried with the same `Idempotency-Key` header is done once, unless its draft has been discarded since, which makes the key new. The retry gets the first reply, or 409 `already_done` if that had a token or was over 1 MiB (1,048,576 bytes), as a large window's can be. A write that takes no body, which includes every `DELETE`, answers 400 if it's sent any but `{}`. An error is `{"error"}`, with a `code` if a rule refused the request.
+Every request but `GET /healthz` needs a bearer token. An error is `{"error"}`, with a `code` if a rule refused the request. A list comes as `{"items", "next"}`: pass `next` as `?after=` for the following page, and `?limit=` for shorter ones. A write that takes no body, which includes every `DELETE`, answers 400 if it's sent any but `{}`.
+
+A write that's retried with the same `Idempotency-Key` header is done once, unless its draft has been discarded since, which makes the key new. The retry gets the first reply, or 409 `already_done` if that had a token or was over 1 MiB (1,048,576 bytes), as a large window's can be.
 
 | For leads only | |
 |-|-|
@@ -45,7 +85,7 @@ Editors and leads can read `GET /editions` and `GET /editions/:year`, and use th
 
 | Under `/editions/:year` | |
 |-|-|
-| `GET /players`, `GET /players/:id` | The list takes `?name=` and `?position=` |
+| `GET /players`, `GET /players/:id` | The list takes `?position=`, and `?name=` for any part of a name, in either case |
 | `POST /players`, `PATCH /players/:id` † | `{name, positions, rating}`. Only the PATCH makes repairs |
 | `PUT`, `DELETE /players/:id/club` † | `{team_id}` transfers the player, and DELETE leaves them without a club |
 | `PUT`, `DELETE /players/:id/national-side` † | The same, for national selection |
@@ -57,31 +97,39 @@ Editors and leads can read `GET /editions` and `GET /editions/:year`, and use th
 | `GET /teams`, `GET /teams/:id` | The list takes `?kind=`. One team comes with its squad and formations |
 | `POST /teams` | `{name, kind}`, where the kind is `club` or `national` |
 | `PATCH`, `DELETE /teams/:id` | `{name}` renames the team, and DELETE disbands it |
-| `PUT`, `DELETE /teams/:id/formations/:name` | `{slots, duties}`, as above. Any player or duty that's left out is chosen for you. A placeholder that's named for a duty gets 409 `placeholder`, unless it would be chosen anyway |
+| `PUT`, `DELETE /teams/:id/formations/:name` | `{slots, duties}`, as in the example. Any player or duty that's left out is chosen for you. A placeholder that's named for a duty gets 409 `placeholder`, unless it would be chosen anyway |
 | `PATCH /teams/:id/duties` † | One or more duties, each with a player's id. Sets them in all of the team's formations |
 | `GET /placeholders` | The teams that use placeholders or have no formation |
 | `GET /changes/players`, `GET /changes/teams` | What differs from the previous edition |
 
 A rating is 1 to 99. The positions are those in the example, `defensive_midfield` and `attacking_midfield`. The duties are `captain`, `penalties`, `free_kicks` and `corners`.
 
-A new player or placeholder gets a higher id than any that was saved before, in any edition or discarded draft. A preview uses up none, and an undo restores its placeholders' own. Ids from drafts that were discarded before the upgrade to this rule may come up once more.
+A new player or placeholder gets a higher id than any that was saved before, in any edition or discarded draft. A preview uses up none, and an undo restores its placeholders' own.
 
 ### Tokens
 A token is shown only once. A retry under the same `Idempotency-Key` changes nothing, and gets 409 `already_done`, so if you lost the reply, ask again under a new key. With no key, each request gives a new token.
 
 Removing an account also ends every token that it handed out, every token handed out using one of those, and so on, even if a token in between has since been replaced. Their accounts stay, with `has_token` false, and can be given new tokens. Replacing a token ends just that one.
 
-A token from a build that didn't record who handed it out counts as handed out by the admin, so replace any that you doubt. Stop such a build's copies when you upgrade, since they neither keep that record nor follow it.
-
 ### Setting duties
-    api PATCH /editions/2028/teams/1/duties '{"captain": 2, "penalties": 3}'
+This makes Ben the captain of Rovers and gives Kit their penalties, both in place of Jon:
+
+    api PATCH /editions/2029/teams/1/duties '{"captain": 3, "penalties": 12}'
 
 The other duties stay as they are, and no slot changes. `teams` has the team, with just the formations and duties that changed, or is empty.
 
 A team with no formation gets 409 `no_formation`. An id that isn't in the squad gets 422 `not_in_squad`, and a placeholder's gets 409 `placeholder`, with the first deciding, in the order of the duties above. Otherwise a player who doesn't start in every formation gets 422 `not_in_lineup`, since a duty needs a slot. Save the other formations with that player in them first, or set the duty by saving just those that they start in.
 
 ### Transfer windows
-    api POST /editions/2028/windows '{"name": "Summer", "moves": [{"player_id": 1, "action": "leave_club"}]}'
+A window makes many moves together, and can be previewed and undone. In this one Ivo and Jon swap clubs:
+
+    swap='{"name": "Summer", "moves": [{"player_id": 10, "action": "transfer", "team_id": 1},
+      {"player_id": 11, "action": "transfer", "team_id": 2}]}'
+    api POST /editions/2029/windows/preview "$swap"
+    api POST /editions/2029/windows "$swap"
+    api DELETE /editions/2029/windows/1
+
+The first two replies have the same `teams`, in which Ivo takes Jon's slot and duties. The third is the undo, which gives them back.
 
 A window has 1 to 10,000 moves, in a body of up to 4 MiB. The action is `transfer` or `call_up`, with a `team_id`, or else `leave_club`, `leave_national_side` or `retire`, with none. All the squads change first, and then each team is repaired once, so the order of the moves doesn't matter. `teams` has just those that changed, by id.
 
@@ -144,7 +192,7 @@ The database doesn't stop another program from putting a placeholder in two squa
 - That a preview shows what saving does, that the order of the moves changes no lineup, and that an undo restores what its window changed and nothing else. The random seasons include all three.
 - That a window or its undo is saved whole or not at all. Crashes and other faults are sampled for both.
 - That duties are set in every formation or in none, that a refusal saves nothing, and that the reply shows all that changed. The random seasons include them, and crashes and other faults are sampled.
-- That a discard frees its draft's keys and no others, and that a retry is saved once in each draft. Every kind of edit is tried, and random orders of requests are compared with a plain model. This relies on a trigger on the library's table of keys, so run those tests after upgrading Stet.
+- That a discard frees its draft's keys and no others, and that a retry is saved once in each draft. Every kind of edit is tried, and random orders of requests are compared with a plain model.
 - That a removal ends just the tokens that came from the account. Random orders of requests are compared with a plain model, and removals are raced against edits and requests for tokens.
 - That a player id is never given out twice. Random orders of edits, discards, releases and restarts are tried.
 - That a request for a token is done once for each key, and that no write ignores its body. Both tests ask the server for its routes.
@@ -154,3 +202,12 @@ The database doesn't stop another program from putting a placeholder in two squa
 test/season.py plays a season on two copies of the built server, and slow/full_size.sh does so with 20,000 players and 800 teams. At that size, starting an edition took about 4 s, discarding one 4 s, and every other request but a window's under 0.5 s. On a slower machine, those were 10 s, 8 s and under 1 s. A window of 10,000 moves that changed all the teams took 1 s to preview and 10 s to save or undo, and its reply had 13 MB. One that changed 20,000 teams took 8 s and 35 s, and 400 MB of memory.
 
 Edits take turns with a window, its preview and its undo, and one that has waited 30 s gets 503. Reads can wait while many edits are queued behind one of those or a discard, since each of those edits holds one of the server's connections to the database.
+
+## Upgrading
+A new build migrates the database when it starts. Three things depend on the build that you're leaving, and in the first two cases you should stop its copies first.
+
+- **If it didn't record who handed out each token,** those tokens count as handed out by the admin, so replace any that you doubt. Its copies would neither keep that record nor follow it.
+- **If its discards kept their keys,** it didn't record what each `Idempotency-Key` was for. So its last day's keys all go with the open draft, or at once if there's none. Two kinds stay for the rest of their day: one that added an account which has had no token yet, and any of a lead's that got 204. That may be a discard's, but if it's an edit's, a retry in a new draft still gets its old reply.
+- **If it gave out a discarded draft's player ids again,** the ids of drafts that it discarded may come up once more.
+
+After upgrading Stet itself, run the tests in src/retries.tests. A discard frees its keys through a trigger on the library's own table of them.
