@@ -137,71 +137,80 @@ Bad moves get 422 `bad_moves`, whose `problems` has a `{move, code}` for each, n
 
 An undo gives the window's players back their teams, brings back those it retired, and restores each changed team's squad, slots, duties and placeholders. It gets 409 `changed_since` unless those teams' squads, members' positions and formations, and those players' teams, retirement and positions, are as the window left them. Names and ratings don't count, and stay as they are. So windows can be undone from the latest back.
 
-## What's proved, and what isn't
-The proofs are about the server's own code, and can't see what a SQL statement does. So wherever a rule below is proved, it's only tested that the right rows are read and written back, and that the route applies the rule and sends the right reply, status and code.
+## What's proved, and what's only tested
+**It's proved** that whenever an edit saves a team, each lineup has eleven different players from its squad, in positions that they can play. It's also proved that a repair passes over no better reserve, gives each vacant duty to the best starter who may have it, and leaves the other starters alone. So are the checks of a window's moves and of a team's duties, and which routes need a sign-in or a lead.
 
-**Proved, of lineups and repairs.** That an edit repairs every team that it affects is only tested.
-- Whenever a team is saved, each lineup has eleven different players from its squad, each able to play their position and exactly one in goal. The captain and the duty takers are among them.
+**It's only tested** that a new edition is an exact copy, that the lead's lists are complete, and that retries, tokens, races and crashes are handled as they should be. A proof can't see what a SQL statement does. So even where a rule is proved, it's only tested that the right rows are read and written back, and that the route applies the rule and sends the right reply.
+
+A few rules are also checked as the server runs. For one, Postgres itself refuses any change to a released edition.
+
+### Proved
+Lineups and repairs:
+- Whenever an edit saves a team, each lineup has eleven different players from its squad, each able to play their position and exactly one in goal. The captain and the duty takers are among them.
 - No placeholder plays where a real reserve could, is captain beside a real starter, or takes a kick beside a real outfielder.
-- Whoever fills a hole is rated above every reserve who could play there and is left out, with ties to the first entered.
-- A vacant captaincy goes to the best-rated real starter, and a vacant kick to the best-rated real outfielder, with ties to the first entered. The goalkeeper never inherits a kick.
-- A repair keeps the same formations in the same shapes, each starter who can stay, and the duties of the real players who are in the lineup. A placeholder gives up its slot only to a real player.
+- Whoever fills a hole is rated above every reserve who could play there and is left out. Ties go to the first entered.
+- A vacant captaincy goes to the best-rated real starter, and a vacant kick to the best-rated real outfielder, with the same rule for ties. The goalkeeper never inherits a kick.
+- A repair keeps the same formations in the same shapes, each starter who can stay, and the duties of the real players in the lineup. A placeholder gives up its slot only to a real player.
 - A repair adds, removes and changes no real player, and leaves no placeholder that isn't in a lineup.
 
-**Proved, of who may change what.**
-- Outside a window, joining or leaving a club saves only clubs, and joining or leaving a national side saves only national sides. Looking up a team's kind is only tested.
-- Saving a team writes only through that team's and year's part of each table, apart from the counter of player ids. The SQL that picks those parts, in src/access/rows.stet, is only tested.
-- Every route but `GET /healthz` needs a sign-in. Those that manage accounts, or start, release or discard an edition, need a lead's role. Finding a token's account and role, and that an editor's role doesn't pass for a lead's, are only tested.
-- A route saves nothing until the same transaction has checked its token again. It's only tested that this check refuses a token that has ended, and keeps a good one from ending until the commit.
-- Starting an edition locks the new draft, as an edit does. That this ties the request's key to the draft is only tested.
+Who may change what:
+- Every route but `GET /healthz` needs a sign-in. Those that manage accounts, or start, release or discard an edition, need a lead's role.
+- A route sends no write until its transaction has checked its token again, unless Postgres has said that the transaction is read-only.
+- Outside a window, a club move saves only teams that were looked up as clubs, and likewise for national sides.
+- Saving a team writes only through that team's and year's part of each table, apart from the counter of player ids.
+- Starting an edition takes the new draft's lock, as an edit does.
 
-**Proved, of windows and undos.**
+Windows and undos:
 - `problems` lists just the bad moves, in order, each with the first code that applies.
-- A window works out each player's club, national side and retirement just as their moves say, whatever the order, and keeps any that no move of theirs changes. Carrying that out is only tested. That includes choosing which squads to change, and so that a window's club move leaves the national sides alone.
+- A window works out each player's club, national side and retirement just as their moves say, whatever the order, and keeps any that no move changes.
 - A preview writes nothing. A window or an undo writes nothing until all of it has been worked out without a refusal.
-- An undo finds a player or a team unchanged just if they match what the window recorded. Making that record, noticing a disbanded team, and putting the squads back are only tested.
+- An undo finds a player or a team unchanged just if they match what the window recorded.
 
-**Proved, of setting duties.**
-- Given a well-formed request for a team in a draft, the check refuses it just if the team has no formation, or someone who's named isn't a real member of the squad who starts in every formation. The reason is the first that applies, in the order under "Setting duties".
-- Each duty that's named goes to its player in every formation, and nothing else about the team changes. The team is then repaired, as before every save, and it's only tested that this repair changes nothing.
-- No other team is saved.
+Duties and formations:
+- The check of a well-formed request to set duties refuses it just if the team has no formation, or someone who's named isn't a real member of the squad who starts in every formation. The reason is the first that applies, in the order under "Setting duties".
+- Before the repair that follows, each named duty has gone to its player in every formation, and nothing else about the team has changed. No other team is saved.
+- An editor's formation is put in the team only with each duty that it names given to that player, real or placeholder.
 
-**Proved, of saving a formation.** An editor's plan is put in the team only with each duty that it names given to that player, real or placeholder. It's only tested that the repair that follows keeps a placeholder's duty, that the right plans are refused, and that a formation that's sent back unchanged is accepted.
+Reports:
+- A changed team's entry shows any new name, and just the players, formations, slots and duties that differ, as they were and as they are. Each player has their own name, and is marked if they're a placeholder.
+- A player who differs from last year in any way has something in `what`.
+- A team on the placeholder list shows all of its placeholders, each with just the formations that use it.
 
-**Proved, of an entry in a report.** Finding the teams and players to list is only tested, as are the entries of teams that were added or removed.
-- A changed team's entry shows any new name, and just the players, formations, slots and duties that differ, each slot and duty as it was and as it is. Each player has their own name, and is marked if they're a placeholder.
-- A player who differs from last year in any way has something in `what`. That it's the right word is only tested.
-- A team on the placeholder list shows all of its placeholders, each with just the formations that use it. The rest of its entry is only tested.
-
-**Checked on every repair,** which fails the request if it's false: the lineups that it starts from have eleven slots and one goalkeeper, and the next player id is free.
-
-**Checked on every undo,** in the same way: each team that it's about to save has the members, positions and formations that were recorded from before the window.
-
-**Checked by the database at every commit,** whichever program writes, unless that turns the rules off:
-- Nothing of a released edition is added, changed or deleted.
-- Each lineup has eleven different players from its squad, who can play there and who hold its duties, and exactly one is in goal.
-- A player has at most one club and one national side, and a retired player has neither.
-- The admin's account has no token but `ADMIN_TOKEN`.
+### Checked as it runs
+A failed check fails the request.
+- **Each repair** checks that its lineups have eleven slots and one goalkeeper, and that the next player id is free.
+- **Each undo** checks that the teams that it's about to save have the members, positions and formations from before the window.
+- **The database** checks these at every commit, whichever program writes, unless that turns the rules off:
+  - Nothing of a released edition is added, changed or deleted.
+  - Each lineup has eleven different players from its squad, who can play there and who hold its duties, and exactly one is in goal.
+  - A player has at most one club and one national side, and a retired player has neither.
+  - The admin's account has no token but `ADMIN_TOKEN`.
 
 The database doesn't stop another program from putting a placeholder in two squads. No route does that, and afterward an edit that would drop the placeholder gets 404.
 
-**Only tested:**
-- That several holes at once get as many real players as possible, with the highest total rating. This is compared with trying every choice.
-- That a valid edit is accepted, a new edition is an exact copy, and the reports are complete. Random seasons with every kind of edit are compared with a plain model, and so are the three reports, in full, after each step.
-- That a transfer, a retirement, a change of positions or a copy is done whole or not at all. The first three are tried with a crash at each point. Other faults, such as lost replies, are sampled for a transfer, a retirement and a copy.
-- That a preview shows what saving does, that the order of the moves changes no lineup, and that an undo restores what its window changed and nothing else. The random seasons include all three.
-- That a window or its undo is saved whole or not at all. Crashes and other faults are sampled for both.
-- That duties are set in every formation or in none, that a refusal saves nothing, and that the reply shows all that changed. The random seasons include them, and crashes and other faults are sampled.
-- That a discard frees its draft's keys and no others, and that a retry is saved once in each draft. Every kind of edit is tried, and random orders of requests are compared with a plain model.
-- That a removal ends just the tokens that came from the account. Random orders of requests are compared with a plain model, and removals are raced against edits and requests for tokens.
-- That a player id is never given out twice. Random orders of edits, discards, releases and restarts are tried.
-- That a request for a token is done once for each key, and that no write ignores its body. Both tests ask the server for its routes.
-- That the list of accounts is complete, and shows no token or hash.
-- That editors can work at the same time, and that a token is in no row, no line of the log and no reply but its first.
+### Only tested
+Random seasons with every kind of edit are compared with a plain model, and so are the lead's lists after each step. The last column says what else is tried.
 
-test/season.py plays a season on two copies of the built server, and slow/full_size.sh does so with 20,000 players and 800 teams. At that size, starting an edition took about 4 s, discarding one 4 s, and every other request but a window's under 0.5 s. On a slower machine, those were 10 s, 8 s and under 1 s. A window of 10,000 moves that changed all the teams took 1 s to preview and 10 s to save or undo, and its reply had 13 MB. One that changed 20,000 teams took 8 s and 35 s, and 400 MB of memory.
+| What | It's only tested that | Tried with |
+|-|-|-|
+| Repairs | An edit repairs every team that it affects. Several holes at once get as many real players as possible, with the highest total rating | Every choice of reserves |
+| Edits | A valid edit is accepted, a team's kind is looked up correctly, and the SQL for a team's rows reaches no others | Editors who work at the same time |
+| Editions | A new edition is an exact copy, and no player id is given out twice | Random orders of edits, discards, releases and restarts |
+| Windows | What was worked out is carried out, so that a club move leaves the national sides alone. A preview shows what saving does, and the order of the moves changes no lineup | Windows that are sent at once |
+| Undos | The record is right, a disbanded team is noticed, and an undo restores what its window changed and nothing else | Each kind of later work |
+| Duties | The repair that follows changes nothing, a refusal saves nothing, and the reply shows all that changed | Random comings and goings |
+| Formations | The right ones are refused, in the right order. One that's sent back unchanged is accepted, and the repair keeps a placeholder's named duty | Each refusal in turn |
+| Reports | They list the right teams and players, and the rest of each entry is right, including the words in `what` and the teams that were added or removed | Each kind of change by itself |
+| Failures | A transfer, a retirement, a change of positions, a copy, a window, an undo or a setting of duties is saved whole or not at all | A crash at each point of the first three, and a sample of crashes and other faults for all but the third |
+| Retries | A retry is saved once in each draft, a request for a token is done once, and a discard frees just its own draft's keys | Every route that writes, and random orders of requests |
+| Bodies | No write ignores its body | Every route that writes |
+| Signing in | A token finds its account and role, and an editor doesn't pass for a lead. A token that has ended is refused, and a good one can't end until its write is committed | Every route that writes |
+| Accounts | A removal ends just the tokens that came from the account. The list is complete, and a token is in no row, no line of the log and no reply but its first | Random orders of requests, and removals that race edits and requests for tokens |
 
-Edits take turns with a window, its preview and its undo, and one that has waited 30 s gets 503. Reads can wait while many edits are queued behind one of those or a discard, since each of those edits holds one of the server's connections to the database.
+## Size and speed
+test/season.py plays a season on two copies of the built server, and slow/full_size.sh does so with 20,000 players and 800 teams. At that size, starting an edition took about 4 s, discarding one 4 s, and every other request but a window's under 0.5 s. On a slower machine, those were 10 s, 8 s and under 1 s. A window of 10,000 moves that changed all the teams took 1 s to preview and 10 s to save or undo, and its reply had 13 MB. One that changed 20,000 teams took 8 s and 35 s, and 400 MB of memory. With 50 formations in each of 1,600 teams, saving one took 226 s of the 5 minutes that it's allowed.
+
+Edits take turns with a window, its preview and its undo, and one that has waited 30 s gets 503. Reads can wait while many edits are queued behind one of those or a discard, since each of those edits holds one of the server's connections to the database. Just after a large first import, a page of `/changes/players` has taken 19 s, until Postgres refreshed its statistics a minute later.
 
 ## Upgrading
 A new build migrates the database when it starts. Three things depend on the build that you're leaving, and in the first two cases you should stop its copies first.
