@@ -39,7 +39,7 @@ None.
 - A window repairs its teams in order of id, which is also how new placeholders are numbered. Its signings compete with the reserves for the holes, and a full squad can sign as many as it loses.
 - A move counts toward `moved_twice` and `move_count` even if it changes nothing, and toward `moved_twice` even if it's bad for another reason. A `team_id` of null gets 400, whatever the action. Windows may share a name, and a window's id is never used again, even in another draft.
 - A preview reserves nothing. Any edit before the save can change the outcome, or the new placeholders' ids.
-- An undo looks at how things stand, and not at the edits since. So a change that has been put back doesn't stop it, and nor does an edit to a player or a team that the window named but didn't change. A duty that has been set is a change to a formation, and does.
+- An undo looks at how things stand, and not at the edits since. So a change that has been put back doesn't stop it, and nor does an edit to a player or a team that the window named but didn't change.
 
 ### Players, teams and editions
 - A player has no nationality, so any national side may call them up. A move takes them out of their last team of that kind.
@@ -51,7 +51,7 @@ None.
 ### Keys and bodies
 - An `Idempotency-Key` belongs to the account that sent it, and is remembered for a day. Until then a different request under it gets 409, whatever its route or edition. Only a preview ignores its key.
 - Only a discard frees a key sooner, whoever sent it. It leaves its own key, and those used for accounts, for tokens or in a released edition. So a retry of a window that has been undone gets the first reply, and saves nothing.
-- An edit's edition is looked at first, then its body, and then its key. If the edition refuses it, a retry of one that's saved gets 409 `already_done`, and any other gets that refusal, even with a bad body. Otherwise a bad body gets 400, even under a used key.
+- An edit's edition is looked at first, then its body, and then its key. If the edition refuses it, a retry of one that's saved gets 409 `already_done`, and any other gets that refusal, even with a bad body. Otherwise a bad body gets 400, even under a used key. Only the fields of a player's `PATCH` are checked after the key.
 - Where no body is taken, whitespace alone counts as one, and the content type doesn't matter.
 
 ### Accounts

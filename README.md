@@ -201,7 +201,7 @@ Random seasons with every kind of edit are compared with a plain model, and so a
 | Duties | The repair that follows changes nothing, a refusal saves nothing, and the reply shows all that changed | Random comings and goings |
 | Formations | The right ones are refused, in the right order. One that's sent back unchanged is accepted, and the repair keeps a placeholder's named duty | Each refusal in turn |
 | Reports | They list the right teams and players, and the rest of each entry is right, including the words in `what` and the teams that were added or removed | Each kind of change by itself |
-| Failures | A transfer, a retirement, a change of positions, a copy, a window, an undo or a setting of duties is saved whole or not at all | A crash at each point of the first three, and a sample of crashes and other faults for all but the third |
+| Failures | A transfer, a retirement, a change of positions, a copy, a window, an undo or a setting of duties is saved whole or not at all | A crash at each point of the first three. Other crashes and faults, such as lost replies, are only sampled |
 | Retries | A retry is saved once in each draft, a request for a token is done once, and a discard frees just its own draft's keys | Every route that writes, and random orders of requests |
 | Bodies | No write ignores its body | Every route that writes |
 | Signing in | A token finds its account and role, and an editor doesn't pass for a lead. A token that has ended is refused, and a good one can't end until its write is committed | Every route that writes |
