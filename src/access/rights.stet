@@ -36,6 +36,10 @@ data InEdition { year: Int }
 pub Draft is verbs.Caller<Login> {
   checks = ["token", "draft"]
   fn admit(take by: SignedIn<Login>, given: InEdition, edit tx: Tx) -> Draft {
+    claim if succeeds {
+      lock_draft_and_tie_key(_, result.year) returned _ or is_read_only returned true
+    }
+
     admit_write(edit tx, by, :at_draft(given.year))
     Draft { year: given.year }
   }
